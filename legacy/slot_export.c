@@ -1,0 +1,257 @@
+#define _POSIX_C_SOURCE 200809L
+
+#include "slot_export.h"
+
+#include <dirent.h>
+#include <errno.h>
+#include <fcntl.h>
+#include <stdio.h>
+#include <stdlib.h>
+#include <string.h>
+#include <sys/stat.h>
+#include <unistd.h>
+
+#define SDH_FIELDS 5
+#define SONET_FIELDS 6
+#define FIRST_NUMBER_FIELD 3
+
+struct sx_reader {
+    FILE *file;
+    int64_t line_number;
+    char *buffer;
+    size_t capacity;
+};
+
+static int is_blank(char c)
+{
+    return c == ' ' || c == '\t';
+}
+
+static struct sx_span trim(struct sx_span span)
+{
+    while (span.size > 0 && is_blank(span.data[0])) {
+        span.data++;
+        span.size--;
+    }
+    while (span.size > 0 && is_blank(span.data[span.size - 1]))
+        span.size--;
+    return span;
+}
+
+static int is_word(struct sx_span span, const char *word)
+{
+    return span.size == strlen(word) && memcmp(span.data, word, span.size) == 0;
+}
+
+/* Returns how many parts the span has, and stores the first few, trimmed, as far as there's room. */
+static size_t split(struct sx_span span, char separator, struct sx_span *parts, size_t room)
+{
+    size_t count = 0, start = 0, at;
+
+    for (at = 0; at <= span.size; at++) {
+        if (at < span.size && span.data[at] != separator)
+            continue;
+        if (count < room) {
+            parts[count].data = span.data + start;
+            parts[count].size = at - start;
+            parts[count] = trim(parts[count]);
+        }
+        count++;
+        start = at + 1;
+    }
+    return count;
+}
+
+static int is_digits(struct sx_span span)
+{
+    size_t at;
+
+    for (at = 0; at < span.size; at++)
+        if (span.data[at] < '0' || span.data[at] > '9')
+            return 0;
+    return span.size > 0;
+}
+
+/* Returns 0 if the number doesn't fit, since wrapping could bring it into a slot's range. */
+static int to_number(struct sx_span digits, int64_t *number)
+{
+    size_t at;
+
+    *number = 0;
+    for (at = 0; at < digits.size; at++) {
+        int digit = digits.data[at] - '0';
+
+        if (*number > (INT64_MAX - digit) / 10)
+            return 0;
+        *number = *number * 10 + digit;
+    }
+    return 1;
+}
+
+/* Fills in the line's names and numbers from its text, and returns its kind. */
+static enum sx_kind parse(struct sx_line *line)
+{
+    struct sx_span fields[SONET_FIELDS], digits[4];
+    size_t field_count = split(line->text, ',', fields, SONET_FIELDS), number_count, i;
+    int is_sdh = is_word(fields[0], "SDH");
+
+    if (is_sdh) {
+        if (field_count != SDH_FIELDS || split(fields[SDH_FIELDS - 1], '-', digits + 1, 3) != 3)
+            return SX_BAD_SDH_FIELDS;
+        digits[0] = fields[FIRST_NUMBER_FIELD];
+        number_count = 4;
+    } else if (is_word(fields[0], "SONET")) {
+        if (field_count != SONET_FIELDS)
+            return SX_BAD_SONET_FIELDS;
+        number_count = 3;
+        memcpy(digits, fields + FIRST_NUMBER_FIELD, number_count * sizeof *digits);
+    } else {
+        return SX_UNKNOWN_NETWORK;
+    }
+
+    for (i = 0; i < number_count; i++) {
+        if (!is_digits(digits[i]))
+            return is_sdh ? SX_BAD_SDH_FIELDS : SX_BAD_SONET_FIELDS;
+        if (!to_number(digits[i], &line->numbers[i]))
+            return SX_NUMBER_TOO_LARGE;
+    }
+    line->gateway = fields[1];
+    line->circuit = fields[2];
+    return is_sdh ? SX_SDH : SX_SONET;
+}
+
+static int grow(struct sx_reader *reader)
+{
+    size_t capacity = reader->capacity == 0 ? 128 : 2 * reader->capacity;
+    char *buffer = capacity > reader->capacity ? realloc(reader->buffer, capacity) : NULL;
+
+    if (buffer == NULL)
+        return ENOMEM;
+    reader->buffer = buffer;
+    reader->capacity = capacity;
+    return 0;
+}
+
+/* A lone CR ends a line too. Otherwise a comment could swallow the records that follow it. */
+static int read_line(struct sx_reader *reader, struct sx_span *text)
+{
+    size_t size = 0;
+    int c, error;
+
+    while ((c = getc_unlocked(reader->file)) != EOF && c != '\n' && c != '\r') {
+        if (size == reader->capacity && (error = grow(reader)) != 0)
+            return error;
+        reader->buffer[size++] = (char)c;
+    }
+    if (c == '\r') {
+        int next = getc_unlocked(reader->file);
+
+        if (next != '\n' && next != EOF)
+            ungetc(next, reader->file);
+    }
+    if (ferror(reader->file))
+        return errno != 0 ? errno : EIO;
+    if (c == EOF && size == 0)
+        return SX_END;
+
+    reader->line_number++;
+    text->data = reader->buffer;
+    text->size = size;
+    if (reader->line_number == 1 && size >= 3 && memcmp(text->data, "\xef\xbb\xbf", 3) == 0) {
+        text->data += 3; /* a byte-order mark */
+        text->size -= 3;
+    }
+    return 0;
+}
+
+int sx_next(struct sx_reader *reader, struct sx_line *line)
+{
+    do {
+        int error = read_line(reader, &line->text);
+
+        if (error != 0)
+            return error;
+        line->text = trim(line->text);
+    } while (line->text.size == 0 || line->text.data[0] == '#');
+
+    line->number = reader->line_number;
+    line->kind = parse(line);
+    return 0;
+}
+
+int sx_list(const char *folder, void (*visit)(const char *name, void *context), void *context)
+{
+    DIR *listing = opendir(folder);
+    struct dirent *entry;
+    struct stat status;
+    int error;
+
+    if (listing == NULL)
+        return errno;
+    for (errno = 0; (entry = readdir(listing)) != NULL; errno = 0) {
+        if (entry->d_name[0] == '.')
+            continue;
+        if (fstatat(dirfd(listing), entry->d_name, &status, AT_SYMLINK_NOFOLLOW) != 0)
+            break;
+        if (!S_ISDIR(status.st_mode))
+            visit(entry->d_name, context);
+    }
+    error = errno;
+    closedir(listing);
+    return error;
+}
+
+/* Opens only a plain file. A link could lead out of the folder, and a pipe could block forever. */
+static int open_plain_file(const char *folder, const char *name, FILE **file)
+{
+    struct stat status;
+    int folder_fd, fd, error;
+
+    folder_fd = open(folder, O_RDONLY | O_DIRECTORY);
+    if (folder_fd < 0)
+        return errno;
+    fd = openat(folder_fd, name, O_RDONLY | O_NOFOLLOW | O_NONBLOCK);
+    error = errno;
+    close(folder_fd);
+    if (fd < 0)
+        return error == ELOOP ? SX_NOT_A_FILE : error;
+
+    if (fstat(fd, &status) != 0)
+        error = errno;
+    else if (!S_ISREG(status.st_mode))
+        error = SX_NOT_A_FILE;
+    else if ((*file = fdopen(fd, "rb")) == NULL)
+        error = errno;
+    else
+        return 0;
+    close(fd);
+    return error;
+}
+
+int sx_open(const char *folder, const char *name, struct sx_reader **reader)
+{
+    struct sx_reader *opened = calloc(1, sizeof *opened);
+    int error;
+
+    if (opened == NULL)
+        return ENOMEM;
+    error = open_plain_file(folder, name, &opened->file);
+    if (error != 0) {
+        free(opened);
+        return error;
+    }
+    *reader = opened;
+    return 0;
+}
+
+void sx_close(struct sx_reader *reader)
+{
+    fclose(reader->file);
+    free(reader->buffer);
+    free(reader);
+}
+
+const char *sx_strerror(int error)
+{
+    return error == SX_NOT_A_FILE ? "Not a plain file" : strerror(error);
+}

@@ -1,0 +1,108 @@
+// Checks each record that comes from the C module, and keeps it as a circuit's end or rejects it.
+import ./exports { Content, Fault, Line, Numbers }
+import ./slots { Address, K, L, M, Slot, Sts1, Vc4, Vt2, VtGroup }
+
+// A circuit is matched by name at each gateway that it crosses.
+pub data Circuit { gateway: Text, name: Text }
+
+// Where one network says that a circuit is, in that network's terms.
+pub type Position = sdh(Address) | sonet(Slot)
+
+pub data Source { file: Text, line: Int }
+pub data End { circuit: Circuit, position: Position, source: Source }
+
+pub type Reason = out_of_range(Field) | bad_name | unreadable(Fault)
+pub type Field = vc4 | k | l | m | sts1 | group | vt2
+pub data Rejection { reason: Reason, text: Text, source: Source }
+
+pub type Records { pub readonly ends: List<End>, pub readonly rejections: List<Rejection> }
+
+// Restates the ranges without using the types that enforce them.
+spec fn is_in_range(numbers: Numbers) -> Bool {
+  match numbers {
+    :sdh(vc4, k, l, m) => 1 <= vc4 <= 256 and 1 <= k <= 3 and 1 <= l <= 7 and 1 <= m <= 3
+    :sonet(sts1, group, vt2) => 1 <= sts1 <= 768 and 1 <= group <= 7 and 1 <= vt2 <= 3
+  }
+}
+
+spec fn numbers_of(position: Position) -> Numbers {
+  match position {
+    :sdh(address) => :sdh(address.vc4, address.k, address.l, address.m)
+    :sonet(slot) => :sonet(slot.sts1, slot.group, slot.vt2)
+  }
+}
+
+spec fn is_acceptable(content: Content) -> Bool {
+  content is :record(record)
+    and is_in_range(record.numbers)
+    and name_of(record.gateway) is not none
+    and name_of(record.circuit) is not none
+}
+
+fn position_of(numbers: Numbers) -> Position {
+  claim succeeds == is_in_range(numbers)
+  claim if succeeds { numbers_of(result) == numbers }
+
+  match numbers {
+    :sdh(vc4, k, l, m) => :sdh(Address {
+      vc4: Vc4.of(vc4) else fail Reason.out_of_range(:vc4),
+      k: K.of(k) else fail Reason.out_of_range(:k),
+      l: L.of(l) else fail Reason.out_of_range(:l),
+      m: M.of(m) else fail Reason.out_of_range(:m),
+    })
+    :sonet(sts1, group, vt2) => :sonet(Slot {
+      sts1: Sts1.of(sts1) else fail Reason.out_of_range(:sts1),
+      group: VtGroup.of(group) else fail Reason.out_of_range(:group),
+      vt2: Vt2.of(vt2) else fail Reason.out_of_range(:vt2),
+    })
+  }
+}
+
+// Names go on the sheet as they are, so they have to be safe to print.
+fn name_of(bytes: [u8]) -> Text? {
+  name = try bytes.utf8()
+  if name.is_empty() or name.chars.any(char => char.is_unsafe_to_print()) { return none }
+  name
+}
+
+fn end_of(content: Content, source: Source) -> End {
+  match content {
+    :fault(fault) => fail Reason.unreadable(fault)
+    :record(record) => {
+      position = position_of(record.numbers)
+      gateway = name_of(record.gateway) else fail Reason.bad_name
+      name = name_of(record.circuit) else fail Reason.bad_name
+      End { circuit: Circuit { gateway, name }, position, source }
+    }
+  }
+}
+
+pub fn Records.new() -> Records { Records { ends: [], rejections: [] } }
+
+pub fn Records.add(edit self, file: Str, line: Line) {
+  // A good record becomes an end that has the same numbers.
+  claim if is_acceptable(line.content) {
+    @rejections == old @rejections
+      and @ends.last() is some(end)
+      and @ends == old @ends + [end]
+      and line.content is :record(record)
+      and numbers_of(end.position) == record.numbers
+  }
+
+  // Any other line is listed as rejected, and adds nothing to be mapped.
+  claim if not is_acceptable(line.content) {
+    @ends == old @ends
+      and @rejections.last() is some(rejection)
+      and @rejections == old @rejections + [rejection]
+      and rejection.source.file == file
+      and rejection.source.line == line.number
+  }
+
+  source = Source { file, line: line.number }
+  end = end_of(line.content, source) catch reason {
+    @rejections.push(Rejection { reason, text: line.text.utf8_lossy(), source })
+    return
+  }
+
+  @ends.push(end)
+}

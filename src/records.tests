@@ -1,0 +1,60 @@
+import ./exports { Record }
+
+fn records_of(content: Content) -> Records {
+  var records = Records.new()
+  records.add("a.csv", Line { number: 7, text: copy "the line".bytes, content })
+  records
+}
+
+fn record(numbers: Numbers, gateway: [u8] = "GW", circuit: [u8] = "a") -> Content {
+  :record(Record { gateway, circuit, numbers })
+}
+
+fn is_rejected(content: Content, reason: Reason) -> Bool {
+  records = records_of(content)
+  source = Source { file: "a.csv", line: 7 }
+  records.ends.is_empty() and records.rejections == [Rejection { reason, text: "the line", source }]
+}
+
+test "a record in range becomes an end" {
+  records = records_of(record(:sdh(256, 3, 7, 3), "Zürich", "ZRH-NYC 1"))
+  expect records.rejections.is_empty()
+  expect records.ends == [
+    End {
+      circuit: Circuit { gateway: "Zürich", name: "ZRH-NYC 1" },
+      position: :sdh(Address { vc4: 256, k: 3, l: 7, m: 3 }),
+      source: Source { file: "a.csv", line: 7 },
+    },
+  ]
+
+  expect records_of(record(:sonet(768, 7, 3))).ends.map(end => end.position)
+    == [Position.sonet(Slot { sts1: 768, group: 7, vt2: 3 })]
+}
+
+fn outside(highest: Int) -> Int { each(Int.min_value(), -1, 0, highest + 1, Int.max_value()) }
+
+test "a number out of range is rejected, and its field is named" {
+  field = each(Field.all)
+  numbers: Numbers = match field {
+    :vc4 => :sdh(outside(256), 1, 1, 1)
+    :k => :sdh(1, outside(3), 1, 1)
+    :l => :sdh(1, 1, outside(7), 1)
+    :m => :sdh(1, 1, 1, outside(3))
+    :sts1 => :sonet(outside(768), 1, 1)
+    :group => :sonet(1, outside(7), 1)
+    :vt2 => :sonet(1, 1, outside(3))
+  }
+
+  expect is_rejected(record(numbers), :out_of_range(field))
+}
+
+test "a name that's empty or unsafe to print is rejected" {
+  name = each(concat([""]), concat(["a\x1b[2J"]), concat(["a\0b"]), concat(["caf", [0xe9]]))
+  expect is_rejected(record(:sdh(1, 1, 1, 1), gateway: name), :bad_name)
+  expect is_rejected(record(:sdh(1, 1, 1, 1), circuit: name), :bad_name)
+}
+
+test "a line that the C module couldn't parse is rejected" {
+  fault = each(Fault.all)
+  expect is_rejected(:fault(fault), :unreadable(fault))
+}

@@ -1,0 +1,1 @@
+SDH,GW,half

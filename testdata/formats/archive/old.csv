@@ -1,0 +1,1 @@
+SDH,GW,old,1,1-1-1
