@@ -49,3 +49,44 @@ test "each gateway has slots of its own, and a circuit may cross several" {
   expect summary([sdh("a", 1), sonet("a", 1), sdh("a", 2, "far"), sonet("a", 2, "far")])
     == "a in 1, a in 2"
 }
+
+// There are few of each, so that generated ends often meet.
+type Gateway = near | far
+type Name = a | b | c
+data Mention { gateway: Gateway, name: Name, is_sdh: Bool, k: K }
+
+fn Mention.end(self) -> End {
+  if @is_sdh { sdh(@name.name, @k, @gateway.name) } else { sonet(@name.name, @k, @gateway.name) }
+}
+
+test "the sheet matches a plain model" (singles: List<Mention>, pairs: List<Mention>) {
+  mentions =
+    singles + pairs + pairs.map(mention => Mention { ..mention, is_sdh: not mention.is_sdh })
+  var placed = List<Text>(), disagreeing = List<Text>(), shared = List<Text>()
+  for gateway in Gateway.all {
+    here = mentions.filter(mention => mention.gateway == gateway)
+    for k in 1..=3 {
+      names = Set.of(here.filter(mention => mention.k == k).map(mention => mention.name))
+      if names.size > 1 { shared.push("{gateway.name} {k}") }
+    }
+
+    for name in Name.all {
+      own = here.filter(mention => mention.name == name)
+      first = own.first() else continue
+      networks = Set.of(own.map(mention => mention.is_sdh))
+      if networks.size < 2 or Set.of(own.map(mention => mention.k)).size > 1 {
+        disagreeing.push("{gateway.name} {name.name}")
+      } else if not shared.has("{gateway.name} {first.k}") {
+        placed.push("{gateway.name} {name.name} {first.k}")
+      }
+    }
+  }
+
+  sheet = Sheet.of(mentions.map(mention => mention.end()))
+  rows = sheet.cross_connects.map(row => "{row.circuit.gateway} {row.circuit.name} {row.slot.sts1}")
+  entries = sheet.disagreements.map(entry => "{entry.circuit.gateway} {entry.circuit.name}")
+  clashes = sheet.clashes.map(clash => "{clash.place.gateway} {clash.place.slot.sts1}")
+  expect rows.sorted() == placed.sorted()
+  expect entries.sorted() == disagreeing.sorted()
+  expect clashes.sorted() == shared.sorted()
+}
