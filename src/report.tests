@@ -1,0 +1,74 @@
+import ./records { Circuit, Position }
+
+fn end(gateway: Str, name: Str, position: Position) -> End {
+  End { circuit: Circuit { gateway, name }, position, source: Source { file: "a.csv", line: 4 } }
+}
+
+fn both_ends(gateway: Str, name: Str, address: Address) -> List<End> {
+  [end(gateway, name, :sdh(address)), end(gateway, name, :sonet(address.slot()))]
+}
+
+test "rows are in slot order, under their gateway and VC-4" {
+  ends = both_ends("B", "e", Address { vc4: 100, k: 1, l: 1, m: 1 })
+    + both_ends("A", "a", Address { vc4: 100, k: 3, l: 7, m: 2 })
+    + both_ends("A", "b", Address { vc4: 2, k: 2, l: 1, m: 1 })
+    + both_ends("A", "c", Address { vc4: 2, k: 1, l: 6, m: 3 })
+  expect text_of(Sheet.of(ends), []) == """
+    Cross-connects: 4
+
+    A: VC-4 2 = STS-3c 2 (STS-1 4 to 6)
+      K-L-M  STS-1  VT group  VT2  Circuit
+      1-6-3      4         6    3  c
+      2-1-1      5         1    1  b
+
+    A: VC-4 100 = STS-3c 100 (STS-1 298 to 300)
+      K-L-M  STS-1  VT group  VT2  Circuit
+      3-7-2    300         7    2  a
+
+    B: VC-4 100 = STS-3c 100 (STS-1 298 to 300)
+      K-L-M  STS-1  VT group  VT2  Circuit
+      1-1-1    298         1    1  e
+
+    Circuits whose ends disagree: 0
+
+    Slots named by more than one circuit: 0
+
+    Rejected records: 0
+
+    """
+}
+
+test "an end that's left off is shown in both networks' terms" {
+  ends = [
+    end("A", "b", :sdh(Address { vc4: 2, k: 1, l: 6, m: 3 })),
+    end("A", "a", :sonet(Slot { sts1: 4, group: 6, vt2: 3 })),
+  ]
+
+  expect text_of(Sheet.of(ends), []) == """
+    Cross-connects: 0
+
+    Circuits whose ends disagree: 2
+
+    A: a: it has no SDH end
+      SONET has STS-3c 2 STS-1 4 VT group 6 VT2 3 = VC-4 2 TU-12 1-6-3 (a.csv:4)
+
+    A: b: it has no SONET end
+      SDH has VC-4 2 TU-12 1-6-3 = STS-3c 2 STS-1 4 VT group 6 VT2 3 (a.csv:4)
+
+    Slots named by more than one circuit: 1
+
+    A: STS-3c 2 STS-1 4 VT group 6 VT2 3
+      b: SDH has VC-4 2 TU-12 1-6-3 = STS-3c 2 STS-1 4 VT group 6 VT2 3 (a.csv:4)
+      a: SONET has STS-3c 2 STS-1 4 VT group 6 VT2 3 = VC-4 2 TU-12 1-6-3 (a.csv:4)
+
+    Rejected records: 0
+
+    """
+}
+
+test "a rejected record and its file's name can't control the terminal" {
+  source = Source { file: "a\n.csv", line: 9 }
+  rejection = Rejection { reason: :out_of_range(:l), text: "SDH,\x1b[2J", source }
+  expect text_of(Sheet.of([]), [rejection])
+    .ends_with("records: 1\n\na\u{fffd}.csv:9: L must be from 1 to 7\n  SDH,\u{fffd}[2J\n")
+}
