@@ -1,0 +1,56 @@
+// These tests run main with the real C module, on the folders in testdata/.
+import glue
+import system { FakeEnv, FakeLog, FakeStdout }
+import ./exports { Line, Record }
+
+with Env = FakeEnv.new(), Log = FakeLog.new(), Stdout = FakeStdout.new()
+
+fn run(folder: Str) -> u8 {
+  Env.arguments = [folder]
+  main()
+}
+
+test "the README's example" {
+  expect run("testdata/example") == 1
+  expect Stdout.out == """
+    Cross-connects: 3
+
+    NYC-1: VC-4 1 = STS-3c 1 (STS-1 1 to 3)
+      K-L-M  STS-1  VT group  VT2  Circuit
+      1-1-1      1         1    1  LON-NYC 001
+      3-7-2      3         7    2  LON-NYC 002
+
+    NYC-1: VC-4 2 = STS-3c 2 (STS-1 4 to 6)
+      K-L-M  STS-1  VT group  VT2  Circuit
+      2-4-3      5         4    3  PAR-CHI 001
+
+    Circuits whose ends disagree: 1
+
+    NYC-1: PAR-CHI 002: its ends are in different slots
+      SDH has VC-4 2 TU-12 1-2-3 = STS-3c 2 STS-1 4 VT group 2 VT2 3 (sdh.csv:5)
+      SONET has STS-3c 2 STS-1 4 VT group 3 VT2 2 = VC-4 2 TU-12 1-3-2 (sonet.csv:5)
+
+    Slots named by more than one circuit: 0
+
+    Rejected records: 1
+
+    sdh.csv:6: L must be from 1 to 7
+      SDH,NYC-1,ROM-BOS 001,2,1-8-1
+
+    """
+}
+
+// The C parser never gives a negative number, so only a fake can.
+test "a number that the C module gets wrong is listed, and the run goes on" {
+  record = Record { circuit: copy "a".bytes, gateway: copy "GW".bytes, numbers: :sdh(1, -1, 1, 1) }
+  Exports.next.answer_next(Line { number: 1, text: copy "x".bytes, content: :record(record) })
+  expect run("testdata/example") == 1
+  expect Stdout.out.starts_with("Cross-connects: 3\n")
+  expect Stdout.out.contains("sdh.csv:1: K must be from 1 to 3\n")
+}
+
+test "no sheet is printed if an export can't be read to its end" {
+  Exports.next.answer_next(glue.LibraryError { message: "Input/output error" })
+  expect run("testdata/example") == 2 and Stdout.out == ""
+  expect Log.lines == ["slotmap: testdata/example: sdh.csv: Input/output error"]
+}
