@@ -16,7 +16,7 @@ pub type Fault = unknown_network | bad_sdh_fields | bad_sonet_fields | number_to
 pub type Content = record(Record) | fault(Fault)
 
 // A line that's neither blank nor a comment.
-pub data Line { number: Int, text: List<u8>, content: Content }
+pub data Line { number: Int, text: List<u8>, content: Content } where number >= 1 and text.size > 0
 
 pub port Exports {
   // Returns the exports' names, in no set order. They're bytes, since they may not be UTF-8.
@@ -26,5 +26,4 @@ pub port Exports {
 
   // Returns none at the end of the export.
   Reader.next(edit self) -> Line? fails glue.LibraryError
-    guarded claim if succeeds and result is some(line) { line.number >= 1 and line.text.size > 0 }
 }
