@@ -80,13 +80,15 @@ fn end_of(content: Content, source: Source) -> End {
 pub fn Records.new() -> Records { Records { ends: [], rejections: [] } }
 
 pub fn Records.add(edit self, file: Str, line: Line) {
-  // A good record becomes an end that has the same numbers.
+  // A good record becomes an end that has the same names and numbers.
   claim if is_acceptable(line.content) {
     @rejections == old @rejections
       and @ends.last() is some(end)
       and @ends == old @ends + [end]
       and line.content is :record(record)
       and numbers_of(end.position) == record.numbers
+      and end.circuit.gateway.bytes == record.gateway
+      and end.circuit.name.bytes == record.circuit
   }
 
   // Any other line is listed as rejected, and adds nothing to be mapped.

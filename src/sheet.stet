@@ -109,6 +109,13 @@ fn clashes_in(ends: [End]) -> List<Clash> {
       or any clash in result { clash.place == place_of(end) and clash.ends.has(end) }
   }
 
+  // A slot is listed only if different circuits name it.
+  claim every clash in result {
+    any end in ends {
+      place_of(end) == clash.place and not is_alone(ends, end.circuit, slot_of(end))
+    }
+  }
+
   var clashes = List<Clash>()
   by_place = ends.group_by(end => place_of(end))
   for place, rivals in by_place {
