@@ -15,3 +15,14 @@
 4. A record whose numbers are out of range is rejected and listed, never mapped.
 5. A circuit is on the sheet only if its two ends agree, and one that's left off is listed with the reason.
 6. The C module reads exports only from the folder that I named, and changes nothing.
+
+## Other rules
+- Subfolders and names that begin with a dot aren't exports, so an element manager can write a hidden file and then rename it.
+- If an export can't be read, or is a link, a pipe or a device, no sheet is printed, since a missed record could hide a shared slot. A folder with no exports is an error too.
+- Every export counts, and a newer one doesn't replace an older one. A record that's repeated changes nothing, but a circuit that one network has in two slots disagrees.
+- A circuit's ends are matched by the gateway's name and its own, so it may cross several gateways. Names are compared exactly, including their case.
+- A name is printable UTF-8, isn't empty and has no comma. Quotes aren't special. A number is digits alone. A record that breaks these rules is rejected and listed.
+- Blanks around a field and a byte-order mark are ignored. A line ends with LF, CR LF or CR.
+- A rejected record counts for nothing else, so its circuit may also be listed as having no end in that network.
+- The sheet and the shared slots are in order of gateway and slot, the disagreements of gateway and circuit, and the rejections of file and line.
+- Control characters in a rejected line or a file's name are shown as U+FFFD.

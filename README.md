@@ -1,3 +1,63 @@
 # slotmap
 
-Maps the 2-megabit circuits at an SDH/SONET gateway from their K-L-M addresses onto SONET slots.
+Says which SONET slot carries each 2-megabit circuit at an SDH/SONET gateway. It reads both networks' slot exports from one folder, prints a cross-connect sheet, and lists what doesn't fit.
+
+TU-12 K-L-M in VC-4 n goes to STS-1 3(n-1)+K, VT group L and VT2 M, and the VC-4 goes to STS-3c n.
+
+## Running it
+You need Stet and a C compiler. Keep the folder slotmap.foreign beside the program.
+
+    stet release -o out/slotmap
+    out/slotmap testdata/example
+
+```text
+Cross-connects: 3
+
+NYC-1: VC-4 1 = STS-3c 1 (STS-1 1 to 3)
+  K-L-M  STS-1  VT group  VT2  Circuit
+  1-1-1      1         1    1  LON-NYC 001
+  3-7-2      3         7    2  LON-NYC 002
+
+NYC-1: VC-4 2 = STS-3c 2 (STS-1 4 to 6)
+  K-L-M  STS-1  VT group  VT2  Circuit
+  2-4-3      5         4    3  PAR-CHI 001
+
+Circuits whose ends disagree: 1
+
+NYC-1: PAR-CHI 002: its ends are in different slots
+  SDH has VC-4 2 TU-12 1-2-3 = STS-3c 2 STS-1 4 VT group 2 VT2 3 (sdh.csv:5)
+  SONET has STS-3c 2 STS-1 4 VT group 3 VT2 2 = VC-4 2 TU-12 1-3-2 (sonet.csv:5)
+
+Slots named by more than one circuit: 0
+
+Rejected records: 1
+
+sdh.csv:6: L must be from 1 to 7
+  SDH,NYC-1,ROM-BOS 001,2,1-8-1
+```
+
+It exits with 0 if the three lists are empty, and with 1 if they aren't. It exits with 2 and prints no sheet if the command line is wrong or the exports can't be read, and with 3 if the sheet couldn't be written.
+
+## The exports
+Each file in the folder has one record on a line. Blank lines and lines that begin with # are ignored.
+
+    SDH,gateway,circuit,VC-4,K-L-M
+    SONET,gateway,circuit,STS-1,VT group,VT2
+
+The VC-4 is from 1 to 256, and the STS-1 from 1 to 768. K, M and the VT2 are from 1 to 3, and L and the VT group from 1 to 7. NOTES.md has the finer rules, and the open questions.
+
+The C module that parses them is in legacy/, and src/exports.c connects it to the rest.
+
+## What's proved
+- Different TU-12 addresses get different slots, each inside its own VC-4's STS-3c. Mapping a slot back gives the same VC-4 and K-L-M.
+- Whatever numbers the C module returns, a record that's out of range goes on the list of rejections and isn't mapped. An accepted one keeps its names and numbers.
+- No two rows of the sheet have the same slot at the same gateway.
+- Among the accepted records, a circuit is placed exactly when both networks have it in one slot, and neither has another circuit there.
+- Every circuit whose ends disagree is listed, and so is every slot that circuits share. Nothing else is on those two lists.
+
+## What's only tested, or checked at run time
+The C module is only tested. So are the check that a name is printable, the passing of every export through the steps above, the printed text and the exit codes. One test compares the built program with a separate model, on damaged exports and on eight full gateways.
+
+The C module runs in a sandbox, where it can read only the folder that you name and the system's own programs and libraries. It can't write files or use the network. Each of its answers is checked against its type.
+
+A million circuits (64 full gateways) took about 11 seconds and 1.4 GB.
