@@ -72,3 +72,67 @@ test "a rejected record and its file's name can't control the terminal" {
   expect text_of(Sheet.of([]), [rejection])
     .ends_with("records: 1\n\na\u{fffd}.csv:9: L must be from 1 to 7\n  SDH,\u{fffd}[2J\n")
 }
+
+// Returns the lines that begin an entry, or one of the four lists.
+fn headings_of(ends: [End]) -> List<Text> {
+  text = text_of(Sheet.of(ends), [])
+  text.lines()
+    .filter(line => not line.is_empty() and not line.starts_with(" "))
+    .map(line => "{line}")
+}
+
+test "disagreements are in order of gateway, and then of circuit" {
+  ends = [
+    end("B", "a", :sonet(Slot { sts1: 1, group: 1, vt2: 1 })),
+    end("A", "c", :sonet(Slot { sts1: 1, group: 1, vt2: 1 })),
+    end("A", "b", :sdh(Address { vc4: 2, k: 1, l: 1, m: 1 })),
+  ]
+
+  expect headings_of(ends) == [
+    "Cross-connects: 0",
+    "Circuits whose ends disagree: 3",
+    "A: b: it has no SONET end",
+    "A: c: it has no SDH end",
+    "B: a: it has no SDH end",
+    "Slots named by more than one circuit: 0",
+    "Rejected records: 0",
+  ]
+}
+
+fn shared_slot(gateway: Str, slot: Slot) -> List<End> {
+  both_ends(gateway, "a {slot}", slot.address()) + both_ends(gateway, "b {slot}", slot.address())
+}
+
+test "shared slots are in order of gateway, STS-1, VT group and VT2" {
+  ends = shared_slot("B", Slot { sts1: 1, group: 1, vt2: 1 })
+    + shared_slot("A", Slot { sts1: 10, group: 1, vt2: 1 })
+    + shared_slot("A", Slot { sts1: 9, group: 2, vt2: 1 })
+    + shared_slot("A", Slot { sts1: 9, group: 1, vt2: 3 })
+    + shared_slot("A", Slot { sts1: 9, group: 1, vt2: 2 })
+  expect headings_of(ends) == [
+    "Cross-connects: 0",
+    "Circuits whose ends disagree: 0",
+    "Slots named by more than one circuit: 5",
+    "A: STS-3c 3 STS-1 9 VT group 1 VT2 2",
+    "A: STS-3c 3 STS-1 9 VT group 1 VT2 3",
+    "A: STS-3c 3 STS-1 9 VT group 2 VT2 1",
+    "A: STS-3c 4 STS-1 10 VT group 1 VT2 1",
+    "B: STS-3c 1 STS-1 1 VT group 1 VT2 1",
+    "Rejected records: 0",
+  ]
+}
+
+test describe_reason {
+  :out_of_range(:vc4)            => "the VC-4 must be from 1 to 256"
+  :out_of_range(:k)              => "K must be from 1 to 3"
+  :out_of_range(:l)              => "L must be from 1 to 7"
+  :out_of_range(:m)              => "M must be from 1 to 3"
+  :out_of_range(:sts1)           => "the STS-1 must be from 1 to 768"
+  :out_of_range(:group)          => "the VT group must be from 1 to 7"
+  :out_of_range(:vt2)            => "the VT2 must be from 1 to 3"
+  :bad_name                      => "the gateway and the circuit must each have a name in printable UTF-8"
+  :unreadable(:unknown_network)  => "a record must begin with SDH or SONET"
+  :unreadable(:bad_sdh_fields)   => "expected SDH,gateway,circuit,VC-4,K-L-M"
+  :unreadable(:bad_sonet_fields) => "expected SONET,gateway,circuit,STS-1,VT group,VT2"
+  :unreadable(:number_too_large) => "a number is far too large"
+}
