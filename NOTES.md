@@ -22,7 +22,9 @@
 - Every export counts, and a newer one doesn't replace an older one. A record that's repeated changes nothing, but a circuit that one network has in two slots disagrees.
 - A circuit's ends are matched by the gateway's name and its own, so it may cross several gateways. Names are compared exactly, including their case.
 - A name is printable UTF-8, isn't empty and has no comma. Quotes aren't special. A number is digits alone. A record that breaks these rules is rejected and listed.
-- Blanks around a field and a byte-order mark are ignored. A line ends with LF, CR LF or CR.
+- Blanks around a field are ignored, and so is a byte-order mark at the start of an export. A line ends with LF, CR LF or CR.
+- A record with several faults is listed once, for the first that's found: its form, then its numbers from left to right, then its names.
 - A rejected record counts for nothing else, so its circuit may also be listed as having no end in that network.
-- The sheet and the shared slots are in order of gateway and slot, the disagreements of gateway and circuit, and the rejections of file and line.
+- The sheet and the shared slots are in order of gateway and slot, the disagreements of gateway and circuit, and the rejections of file and line. So are the ends under one entry. Names are ordered by their bytes.
+- A circuit that one network lacks is listed for that, even if the other has it in two slots.
 - Control characters in a rejected line or a file's name are shown as U+FFFD.

@@ -1,5 +1,5 @@
 #!/usr/bin/env python3
-"""Compares the built program with a plain model, on damaged exports and on full gateways.
+"""Compares all that the built program prints with a plain model, on folders of several exports.
 
 The model shares nothing with the program. It pairs addresses with slots by counting them off in
 order, and parses with regular expressions.
@@ -19,89 +19,181 @@ def upto(highest):
 
 ADDRESSES = list(itertools.product(upto(256), upto(3), upto(7), upto(3)))
 SLOTS = list(itertools.product(upto(768), upto(7), upto(3)))
-INDEX = {
-    b"SDH": {address: index for index, address in enumerate(ADDRESSES)},
-    b"SONET": {slot: index for index, slot in enumerate(SLOTS)},
+BYTE_ORDER_MARK = b"\xef\xbb\xbf"
+
+# Bytes that aren't UTF-8 are decoded as surrogates.
+UNSAFE = re.compile(
+    "[\0-\x1f\x7f-\x9f\u061c\u200e\u200f\u2028-\u202e\u2066-\u2069"
+    "\udc80-\udcff\U0010fe80-\U0010feff]"
+)
+
+Network = collections.namedtuple("Network", "form pattern limits indexes")
+NETWORKS = {
+    "SDH": Network(
+        "SDH,gateway,circuit,VC-4,K-L-M",
+        re.compile(r"SDH,([^,]*),([^,]*),([^,]*),([^,-]*)-([^,-]*)-([^,-]*)"),
+        [("the VC-4", 256), ("K", 3), ("L", 7), ("M", 3)],
+        {address: index for index, address in enumerate(ADDRESSES)},
+    ),
+    "SONET": Network(
+        "SONET,gateway,circuit,STS-1,VT group,VT2",
+        re.compile(r"SONET,([^,]*),([^,]*),([^,]*),([^,]*),([^,]*)"),
+        [("the STS-1", 768), ("the VT group", 7), ("the VT2", 3)],
+        {slot: index for index, slot in enumerate(SLOTS)},
+    ),
 }
-NAME = rb"([ -+\--~]+)"  # The damage below never makes a valid character outside ASCII.
-RECORDS = [
-    re.compile(rb"(SDH),%s,%s,(\d+),(\d+)[ \t]*-[ \t]*(\d+)[ \t]*-[ \t]*(\d+)" % (NAME, NAME)),
-    re.compile(rb"(SONET),%s,%s,(\d+),(\d+),(\d+)" % (NAME, NAME)),
-]
+
+End = collections.namedtuple("End", "network gateway circuit index source")
 
 
-def parse(line):
-    """Returns the network, gateway, circuit and slot's index, or None to reject the line."""
-    tidy = b",".join(field.strip(b" \t") for field in line.split(b","))
-    for pattern in RECORDS:
-        if match := pattern.fullmatch(tidy):
-            network, gateway, circuit, *numbers = match.groups()
-            index = INDEX[network].get(tuple(map(int, numbers)))
-            if index is not None:
-                return network, gateway.decode(), circuit.decode(), index
-    return None
+class Rejected(Exception):
+    pass
 
 
-def expected_of(export):
-    """Returns the rows, the number of disagreements and of clashes, and the rejected lines."""
-    ends, users, rejected = collections.defaultdict(set), collections.defaultdict(set), []
-    for number, line in enumerate(export.splitlines(), 1):
-        if line.strip(b" \t")[:1] in (b"", b"#"):
-            continue
-        if record := parse(line):
-            network, gateway, circuit, index = record
-            ends[gateway, circuit].add((network, index))
-            users[gateway, index].add(circuit)
-        else:
-            rejected.append(number)
+def parse(line, source):
+    tag, comma, rest = line.decode(errors="surrogateescape").partition(",")
+    tag = tag.strip(" \t")
+    if not (network := NETWORKS.get(tag)):
+        raise Rejected("a record must begin with SDH or SONET")
+    if not (match := network.pattern.fullmatch(tag + comma + rest)):
+        raise Rejected(f"expected {network.form}")
 
-    rows, disagreements = [], 0
-    for (gateway, circuit), own in ends.items():
-        _, index = min(own)
-        if own != {(b"SDH", index), (b"SONET", index)}:
-            disagreements += 1
-        elif users[gateway, index] == {circuit}:
-            rows.append((gateway, *ADDRESSES[index], *SLOTS[index], circuit))
-    return sorted(rows), disagreements, sum(len(names) > 1 for names in users.values()), rejected
+    gateway, circuit, *fields = (field.strip(" \t") for field in match.groups())
+    for field in fields:
+        if not re.fullmatch("[0-9]+", field):
+            raise Rejected(f"expected {network.form}")
+        if int(field) >= 2**63:
+            raise Rejected("a number is far too large")
 
-
-def read_report(report):
-    sheet, rest = report.split("\nCircuits whose ends disagree: ")
-    rows = []
-    for line in sheet.split("\n"):
-        if heading := re.fullmatch(r"(.+): VC-4 (\d+) = STS-3c \2 \(.*\)", line):
-            gateway, vc4 = heading[1], int(heading[2])
-        elif row := re.fullmatch(r"  (\d)-(\d)-(\d) +(\d+) +(\d) +(\d)  (.+)", line):
-            rows.append((gateway, vc4, *map(int, row.groups()[:6]), row[7]))
-    clashes = re.search(r"^Slots named by more than one circuit: (\d+)$", rest, re.M)[1]
-    rejected = [int(number) for number in re.findall(r"^all\.csv:(\d+): ", rest, re.M)]
-    return rows, int(rest.split("\n", 1)[0]), int(clashes), rejected
+    numbers = tuple(map(int, fields))
+    for number, (label, highest) in zip(numbers, network.limits):
+        if number not in upto(highest):
+            raise Rejected(f"{label} must be from 1 to {highest}")
+    if not gateway or not circuit or UNSAFE.search(gateway + circuit):
+        raise Rejected("the gateway and the circuit must each have a name in printable UTF-8")
+    return End(tag, gateway, circuit, network.indexes[numbers], source)
 
 
-def check(title, lines):
-    export = b"\n".join(lines)
+def read(exports):
+    """Returns the accepted ends, and the text of each rejection."""
+    ends, rejections = [], []
+    for name, export in sorted(exports.items()):
+        file = UNSAFE.sub("\ufffd", name.decode(errors="surrogateescape"))
+        for number, line in enumerate(export.removeprefix(BYTE_ORDER_MARK).splitlines(), 1):
+            line = line.strip(b" \t")
+            if line[:1] in (b"", b"#"):
+                continue
+            try:
+                ends.append(parse(line, f"{file}:{number}"))
+            except Rejected as reason:
+                shown = UNSAFE.sub("\ufffd", line.decode(errors="replace"))
+                rejections.append(f"\n{file}:{number}: {reason}\n  {shown}\n")
+    return ends, rejections
+
+
+def sonet_words(index):
+    return "STS-3c %d STS-1 %d VT group %d VT2 %d" % (index // 63 + 1, *SLOTS[index])
+
+
+def end_words(end):
+    sdh, sonet = "VC-4 %d TU-12 %d-%d-%d" % ADDRESSES[end.index], sonet_words(end.index)
+    own, other = (sdh, sonet) if end.network == "SDH" else (sonet, sdh)
+    return f"{end.network} has {own} = {other} ({end.source})"
+
+
+def difference_of(ends):
+    for network in NETWORKS:
+        if all(end.network != network for end in ends):
+            return f"it has no {network} end"
+    return "its ends are in different slots" if len({end.index for end in ends}) > 1 else None
+
+
+def lists_of(exports):
+    """Returns each list's title, with the text of its entries."""
+    ends, rejections = read(exports)
+    by_circuit, by_place = collections.defaultdict(list), collections.defaultdict(list)
+    for end in ends:
+        by_circuit[end.gateway, end.circuit].append(end)
+        by_place[end.gateway, end.index].append(end)
+
+    disagreements = []
+    for (gateway, circuit), own in sorted(by_circuit.items()):
+        if difference := difference_of(own):
+            lines = "".join(f"  {end_words(end)}\n" for end in own)
+            disagreements.append(f"\n{gateway}: {circuit}: {difference}\n{lines}")
+
+    rows, clashes, headed = [], [], set()
+    for (gateway, index), here in sorted(by_place.items()):
+        circuit, *others = {end.circuit for end in here}
+        if others:
+            lines = "".join(f"  {end.circuit}: {end_words(end)}\n" for end in here)
+            clashes.append(f"\n{gateway}: {sonet_words(index)}\n{lines}")
+        elif not difference_of(by_circuit[gateway, circuit]):
+            vc4, *klm = ADDRESSES[index]
+            row = "  %d-%d-%d%7d%10d%5d  %s\n" % (*klm, *SLOTS[index], circuit)
+            if (gateway, vc4) not in headed:
+                headed.add((gateway, vc4))
+                span = f"STS-1 {SLOTS[63 * (vc4 - 1)][0]} to {SLOTS[63 * vc4 - 1][0]}"
+                columns = "  K-L-M  STS-1  VT group  VT2  Circuit"
+                row = f"\n{gateway}: VC-4 {vc4} = STS-3c {vc4} ({span})\n{columns}\n{row}"
+            rows.append(row)
+
+    return {
+        "Cross-connects": rows,
+        "Circuits whose ends disagree": disagreements,
+        "Slots named by more than one circuit": clashes,
+        "Rejected records": rejections,
+    }
+
+
+def check(title, exports):
+    """Runs the program on these exports, and returns the number of entries in each list."""
     folder = pathlib.Path(title)
     folder.mkdir()
-    (folder / "all.csv").write_bytes(export)
+    for name, export in exports.items():
+        (folder / os.fsdecode(name)).write_bytes(export)
     run = subprocess.run([os.environ["PROGRAM"], folder], capture_output=True, timeout=120)
-    expected = expected_of(export)
     assert run.stderr == b"", f"{title}: {run.stderr}"
-    assert run.returncode == int(any(expected[1:])), f"{title}: exit code {run.returncode}"
-    assert read_report(run.stdout.decode()) == expected, f"{title}: the model disagrees"
-    return expected
+
+    lists = lists_of(exports)
+    report = "\n".join(f"{name}: {len(each)}\n{''.join(each)}" for name, each in lists.items())
+    pairs = itertools.zip_longest(run.stdout.decode().split("\n"), report.split("\n"))
+    for number, (got, expected) in enumerate(pairs, 1):
+        assert got == expected, f"{title}: line {number} is {got!r:.200}, not {expected!r:.200}"
+
+    counts = [len(entries) for entries in lists.values()]
+    assert run.returncode == int(any(counts[1:])), f"{title}: exit code {run.returncode}"
+    return counts
 
 
 def both_ends(gateway, circuit, index):
+    names = f"{gateway},{circuit}".encode()
     return [
-        b"SDH,GW%d,circuit %d,%d,%d-%d-%d" % (gateway, circuit, *ADDRESSES[index]),
-        b"SONET,GW%d,circuit %d,%d,%d,%d" % (gateway, circuit, *SLOTS[index]),
+        b"SDH,%s,%d,%d-%d-%d" % (names, *ADDRESSES[index]),
+        b"SONET,%s,%d,%d,%d" % (names, *SLOTS[index]),
     ]
+
+
+# Their order by bytes isn't their order by letters or numbers, and some aren't safe to print.
+FILES = [b"a.csv", b"B.csv", b"9", b"10", b"x\x1b\n.txt", b"z\xfcrich", "z\u00fcrich".encode()]
+
+
+def scatter(rng, lines):
+    """Deals the lines out among several exports, with every kind of line end."""
+    names = rng.sample(FILES, rng.randint(2, len(FILES)))
+    parts = {name: [rng.choice([b"", BYTE_ORDER_MARK])] for name in names}
+    for line in rng.sample(lines, len(lines)):
+        parts[rng.choice(names)] += [line, rng.choice([b"\n", b"\r\n", b"\r"])]
+    return {name: b"".join(each[: rng.choice([-1, None])]) for name, each in parts.items()}
+
+
+PIECES = [b"", b",", b"-", b"+", b'"', b" ", b"\t", b"\r", b"#", b"\0", b"\xff", b"\xe2\x80"]
+PIECES += [b"9" * 20, BYTE_ORDER_MARK, *(char.encode() for char in "\x7f\x9b\u00e9\u202e\u0663")]
 
 
 def damage(rng, line):
     at = rng.randrange(len(line) + 1)
-    piece = rng.choice([b"", b",", b"-", b" ", b"\t", b"\r", b"#", b"\0", b"\xff", b"9" * 20])
-    piece = rng.choice([piece, b"%d" % rng.randrange(10)])
+    piece = rng.choice([rng.choice(PIECES), b"%d" % rng.randrange(10)])
     return line[:at] + piece + line[at + rng.choice([0, 1, 1, len(line)]):]
 
 
@@ -109,18 +201,32 @@ for seed in range(10):
     rng = random.Random(seed)
     lines = [
         damage(rng, line) if rng.random() < 0.3 else line
-        for circuit in range(3000)
-        for line in both_ends(rng.randrange(2), circuit, rng.randrange(len(SLOTS)))
+        for n in range(3000)
+        for line in both_ends(f"GW{rng.randrange(2)}", f"circuit {n}", rng.randrange(len(SLOTS)))
     ]
-    rng.shuffle(lines)
-    assert all(check(f"damaged{seed}", lines)), "the damage should reach every list"
+    assert all(check(f"damaged{seed}", scatter(rng, lines))), "the damage should reach every list"
+
+# There are few names and slots, so records repeat, circuits cross gateways and slots are shared.
+GATEWAYS = ["GW", "gw", "GW 2", "Z\u00fcrich"]
+CIRCUITS = ["a", "A", "#9", '"10"', "\u00e9", "e\u0301"]
+reached = set()
+for seed in range(200):
+    rng = random.Random(seed)
+    lines = [b"", b"# A comment"]
+    for _ in range(rng.randrange(16)):
+        index = rng.choice([0, 1, 3, 62, 63, 189, len(SLOTS) - 1])
+        pair = both_ends(rng.choice(GATEWAYS), rng.choice(CIRCUITS), index)
+        lines += rng.choice([pair, pair, pair * 2, pair[:1], pair[1:]])
+    _, disagreements, clashes, _ = check(f"crowded{seed}", scatter(rng, lines))
+    reached.add((disagreements > 0, clashes > 0))
+assert len(reached) == 4, "each list should be empty and not, with the other empty and not"
 
 every_slot = itertools.product(range(8), range(len(SLOTS)))
-full = [line for gateway, index in every_slot for line in both_ends(gateway, index, index)]
-random.Random(0).shuffle(full)
-assert len(check("full", full)[0]) == 8 * 256 * 63
+full = [line for n, index in every_slot for line in both_ends(f"GW{n}", f"circuit {index}", index)]
+assert check("full", scatter(random.Random(0), full)) == [8 * 256 * 63, 0, 0, 0]
 
 # These would be slow if any step compared every pair.
-check("one_slot", [line for circuit in range(100_000) for line in both_ends(0, circuit, 0)])
-check("one_circuit", both_ends(0, 0, 0) * 100_000)
-check("long_line", [b"SDH,GW," + b"a" * 10_000_000 + b",1,1-1-1", b"," * 10_000_000])
+one_slot = [line for n in range(100_000) for line in both_ends("GW", f"circuit {n}", 0)]
+check("one_slot", {b"all.csv": b"\n".join(one_slot)})
+check("one_circuit", {b"all.csv": b"\n".join(both_ends("GW", "a", 0) * 100_000)})
+check("long_line", {b"all.csv": b"SDH,GW," + b"a" * 10_000_000 + b",1,1-1-1\n" + b"," * 10_000_000})
