@@ -32,11 +32,28 @@ spec fn numbers_of(position: Position) -> Numbers {
   }
 }
 
+// Lists the characters itself, so that it shares no test with `name_of`.
+spec fn is_printable(char: Char) -> Bool {
+  match Int(char) {
+    0..=0x1f | 0x7f..=0x9f => false  // control characters
+    0x2028 | 0x2029 => false  // line and paragraph separators
+    0x61c | 0x200e | 0x200f | 0x202a..=0x202e | 0x2066..=0x2069 => false  // direction marks
+    0x10fe80..=0x10feff => false  // Stet's stand-ins for bytes that aren't UTF-8
+    else => true
+  }
+}
+
+spec fn is_name(bytes: [u8]) -> Bool {
+  bytes.size > 0
+    and bytes.utf8() is some(text)
+    and every char in text.chars.remaining() { is_printable(char) }
+}
+
 spec fn is_acceptable(content: Content) -> Bool {
   content is :record(record)
     and is_in_range(record.numbers)
-    and name_of(record.gateway) is not none
-    and name_of(record.circuit) is not none
+    and is_name(record.gateway)
+    and is_name(record.circuit)
 }
 
 fn position_of(numbers: Numbers) -> Position {
@@ -60,6 +77,9 @@ fn position_of(numbers: Numbers) -> Position {
 
 // Names go on the sheet as they are, so they have to be safe to print.
 fn name_of(bytes: [u8]) -> Text? {
+  claim (result is not none) == is_name(bytes)
+  claim if result is some(name) { name.bytes == bytes }
+
   name = try bytes.utf8()
   if name.is_empty() or name.chars.any(char => char.is_unsafe_to_print()) { return none }
   name

@@ -54,6 +54,18 @@ test "a name that's empty or unsafe to print is rejected" {
   expect is_rejected(record(:sdh(1, 1, 1, 1), circuit: name), :bad_name)
 }
 
+test "a name may have any character that's printable" {
+  name = each("~", "a b", "#1", `"a"`, "\u{a1}", "東京", "القاهرة", "\u{1f4de}")
+  records = records_of(record(:sdh(1, 1, 1, 1), name, name))
+  expect records.ends.map(end => end.circuit) == [Circuit { gateway: name, name }]
+}
+
+test "a name that could break a row or turn it around is rejected" {
+  name = each("a\tb", "a\x7f", "a\u{85}b", "a\u{9b}2J", "a\u{2028}b", "a\u{202e}b", "\u{2067}a")
+  expect is_rejected(record(:sdh(1, 1, 1, 1), gateway: name), :bad_name)
+  expect is_rejected(record(:sdh(1, 1, 1, 1), circuit: name), :bad_name)
+}
+
 test "a line that the C module couldn't parse is rejected" {
   fault = each(Fault.all)
   expect is_rejected(:fault(fault), :unreadable(fault))
