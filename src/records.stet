@@ -56,6 +56,53 @@ spec fn is_acceptable(content: Content) -> Bool {
     and is_name(record.circuit)
 }
 
+// The record has this field, and its number is outside that field's range.
+spec fn is_outside(numbers: Numbers, field: Field) -> Bool {
+  match field {
+    :vc4 => numbers is :sdh(vc4, _, _, _) and not (1 <= vc4 <= 256)
+    :k => numbers is :sdh(_, k, _, _) and not (1 <= k <= 3)
+    :l => numbers is :sdh(_, _, l, _) and not (1 <= l <= 7)
+    :m => numbers is :sdh(_, _, _, m) and not (1 <= m <= 3)
+    :sts1 => numbers is :sonet(sts1, _, _) and not (1 <= sts1 <= 768)
+    :group => numbers is :sonet(_, group, _) and not (1 <= group <= 7)
+    :vt2 => numbers is :sonet(_, _, vt2) and not (1 <= vt2 <= 3)
+  }
+}
+
+// The reason is true of the line, and is the first that is: numbers from the left, and then names.
+spec fn is_reason_for(reason: Reason, content: Content) -> Bool {
+  match reason {
+    :unreadable(fault) => content == :fault(fault)
+    :out_of_range(field) => content is :record(record)
+      and is_outside(record.numbers, field)
+      and every other: Field {
+        if is_outside(record.numbers, other) { Int(field) <= Int(other) }
+      }
+    :bad_name => content is :record(record)
+      and is_in_range(record.numbers)
+      and not (is_name(record.gateway) and is_name(record.circuit))
+  }
+}
+
+// The end has the line's names and numbers, and says where it came from.
+pub spec fn is_end_of(end: End, file: Str, line: Line) -> Bool {
+  is_acceptable(line.content)
+    and line.content is :record(record)
+    and numbers_of(end.position) == record.numbers
+    and end.circuit.gateway.bytes == record.gateway
+    and end.circuit.name.bytes == record.circuit
+    and end.source.file == file
+    and end.source.line == line.number
+}
+
+// The rejection quotes the line, and says where it came from and what's wrong with it.
+pub spec fn is_rejection_of(rejection: Rejection, file: Str, line: Line) -> Bool {
+  is_reason_for(rejection.reason, line.content)
+    and rejection.text == line.text.utf8_lossy()
+    and rejection.source.file == file
+    and rejection.source.line == line.number
+}
+
 fn position_of(numbers: Numbers) -> Position {
   claim succeeds == is_in_range(numbers)
   claim if succeeds { numbers_of(result) == numbers }
@@ -105,19 +152,15 @@ pub fn Records.add(edit self, file: Str, line: Line) {
     @rejections == old @rejections
       and @ends.last() is some(end)
       and @ends == old @ends + [end]
-      and line.content is :record(record)
-      and numbers_of(end.position) == record.numbers
-      and end.circuit.gateway.bytes == record.gateway
-      and end.circuit.name.bytes == record.circuit
+      and is_end_of(end, file, line)
   }
 
-  // Any other line is listed as rejected, and adds nothing to be mapped.
+  // Any other line is listed with the right reason, and adds nothing to be mapped.
   claim if not is_acceptable(line.content) {
     @ends == old @ends
       and @rejections.last() is some(rejection)
       and @rejections == old @rejections + [rejection]
-      and rejection.source.file == file
-      and rejection.source.line == line.number
+      and is_rejection_of(rejection, file, line)
   }
 
   source = Source { file, line: line.number }

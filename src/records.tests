@@ -48,6 +48,11 @@ test "a number out of range is rejected, and its field is named" {
   expect is_rejected(record(numbers), :out_of_range(field))
 }
 
+test "a record with several faults is rejected once, for the first" {
+  expect is_rejected(record(:sdh(1, 1, 8, 4), circuit: ""), :out_of_range(:l))
+  expect is_rejected(record(:sonet(0, 0, 0), gateway: ""), :out_of_range(:sts1))
+}
+
 test "a name that's empty or unsafe to print is rejected" {
   name = each(concat([""]), concat(["a\x1b[2J"]), concat(["a\0b"]), concat(["caf", [0xe9]]))
   expect is_rejected(record(:sdh(1, 1, 1, 1), gateway: name), :bad_name)
