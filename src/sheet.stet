@@ -52,6 +52,53 @@ spec fn is_alone(ends: [End], circuit: Circuit, slot: Slot) -> Bool {
   }
 }
 
+spec fn is_at(end: End, place: Place) -> Bool {
+  end.circuit.gateway == place.gateway and is_in(end, place.slot)
+}
+
+// A circuit is placed only where both its ends are, and never on top of another circuit.
+spec fn places_only_sound_circuits(rows: [CrossConnect], ends: [End]) -> Bool {
+  every row in rows {
+    agrees(ends, row.circuit, row.slot) and is_alone(ends, row.circuit, row.slot)
+  }
+}
+
+spec fn places_every_sound_circuit(rows: [CrossConnect], ends: [End]) -> Bool {
+  every end in ends {
+    if agrees(ends, end.circuit, slot_of(end)) and is_alone(ends, end.circuit, slot_of(end)) {
+      rows.has(CrossConnect { circuit: end.circuit, slot: slot_of(end) })
+    }
+  }
+}
+
+spec fn lists_every_disagreement(entries: [Disagreement], ends: [End]) -> Bool {
+  every end in ends {
+    agrees(ends, end.circuit, slot_of(end))
+      or any entry in entries { entry.circuit == end.circuit and entry.ends.has(end) }
+  }
+}
+
+spec fn lists_only_disagreements(entries: [Disagreement], ends: [End]) -> Bool {
+  every entry in entries {
+    every slot: Slot { not agrees(ends, entry.circuit, slot) }
+  }
+}
+
+spec fn lists_every_clash(clashes: [Clash], ends: [End]) -> Bool {
+  every end in ends {
+    is_alone(ends, end.circuit, slot_of(end))
+      or any clash in clashes { is_at(end, clash.place) and clash.ends.has(end) }
+  }
+}
+
+spec fn lists_only_clashes(clashes: [Clash], ends: [End]) -> Bool {
+  every clash in clashes {
+    any end in ends {
+      is_at(end, clash.place) and not is_alone(ends, end.circuit, slot_of(end))
+    }
+  }
+}
+
 fn slot_of(end: End) -> Slot {
   claim every slot: Slot { is_in(end, slot) == (slot == result) }
 
@@ -61,7 +108,11 @@ fn slot_of(end: End) -> Slot {
   }
 }
 
-fn place_of(end: End) -> Place { Place { gateway: end.circuit.gateway, slot: slot_of(end) } }
+fn place_of(end: End) -> Place {
+  claim every place: Place { is_at(end, place) == (place == result) }
+
+  Place { gateway: end.circuit.gateway, slot: slot_of(end) }
+}
 
 // Takes the ends of one circuit. An end that's repeated, as by two exports, makes no difference.
 fn difference_of(ends: [End]) -> Difference? {
@@ -75,15 +126,7 @@ fn difference_of(ends: [End]) -> Difference? {
 fn is_clash(ends: [End]) -> Bool { ends.any(end => end.circuit != ends[0].circuit) }
 
 fn disagreements_in(ends: [End]) -> List<Disagreement> {
-  // Every end of a circuit that disagrees is listed, and no circuit that agrees is.
-  claim every end in ends {
-    agrees(ends, end.circuit, slot_of(end))
-      or any entry in result { entry.circuit == end.circuit and entry.ends.has(end) }
-  }
-
-  claim every entry in result {
-    every slot: Slot { not agrees(ends, entry.circuit, slot) }
-  }
+  claim lists_every_disagreement(result, ends) and lists_only_disagreements(result, ends)
 
   var disagreements = List<Disagreement>()
   by_circuit = ends.group_by(end => end.circuit)
@@ -103,18 +146,7 @@ fn disagreements_in(ends: [End]) -> List<Disagreement> {
 }
 
 fn clashes_in(ends: [End]) -> List<Clash> {
-  // Every end in a slot that circuits share is listed.
-  claim every end in ends {
-    is_alone(ends, end.circuit, slot_of(end))
-      or any clash in result { clash.place == place_of(end) and clash.ends.has(end) }
-  }
-
-  // A slot is listed only if different circuits name it.
-  claim every clash in result {
-    any end in ends {
-      place_of(end) == clash.place and not is_alone(ends, end.circuit, slot_of(end))
-    }
-  }
+  claim lists_every_clash(result, ends) and lists_only_clashes(result, ends)
 
   var clashes = List<Clash>()
   by_place = ends.group_by(end => place_of(end))
@@ -122,7 +154,7 @@ fn clashes_in(ends: [End]) -> List<Clash> {
     invariant every end in ends {
       _rest.has(place_of(end))
         or is_alone(ends, end.circuit, slot_of(end))
-        or any clash in clashes { clash.place == place_of(end) and clash.ends.has(end) }
+        or any clash in clashes { is_at(end, clash.place) and clash.ends.has(end) }
     }
 
     if is_clash(rivals) { clashes.push(Clash { place, ends: rivals }) }
@@ -133,18 +165,7 @@ fn clashes_in(ends: [End]) -> List<Clash> {
 
 fn cross_connects_in(ends: [End]) -> List<CrossConnect> {
   claim no_slot_is_shared(result)
-
-  // A circuit is placed only where both its ends are, and never on top of another circuit.
-  claim every row in result {
-    agrees(ends, row.circuit, row.slot) and is_alone(ends, row.circuit, row.slot)
-  }
-
-  // Every circuit that can be placed is.
-  claim every end in ends {
-    if agrees(ends, end.circuit, slot_of(end)) and is_alone(ends, end.circuit, slot_of(end)) {
-      result.has(CrossConnect { circuit: end.circuit, slot: slot_of(end) })
-    }
-  }
+  claim places_only_sound_circuits(result, ends) and places_every_sound_circuit(result, ends)
 
   var rows = List<CrossConnect>()
   by_place = ends.group_by(end => place_of(end))
@@ -152,10 +173,7 @@ fn cross_connects_in(ends: [End]) -> List<CrossConnect> {
   for circuit, own in by_circuit {
     invariant no_slot_is_shared(rows)
     invariant every row in rows { not _rest.has(row.circuit) }
-    invariant every row in rows {
-      agrees(ends, row.circuit, row.slot) and is_alone(ends, row.circuit, row.slot)
-    }
-
+    invariant places_only_sound_circuits(rows, ends)
     invariant every end in ends {
       if not _rest.has(end.circuit)
           and agrees(ends, end.circuit, slot_of(end))
@@ -165,6 +183,9 @@ fn cross_connects_in(ends: [End]) -> List<CrossConnect> {
     }
 
     if difference_of(own) is none and not is_clash(by_place[place_of(own[0])]) {
+      // These steps make the proof several times quicker.
+      prove agrees(ends, circuit, slot_of(own[0]))
+      prove is_alone(ends, circuit, slot_of(own[0]))
       rows.push(CrossConnect { circuit, slot: slot_of(own[0]) })
     }
   }
@@ -173,6 +194,33 @@ fn cross_connects_in(ends: [End]) -> List<CrossConnect> {
 }
 
 pub fn Sheet.of(ends: [End]) -> Sheet {
+  claim places_only_sound_circuits(result.cross_connects, ends)
+  claim places_every_sound_circuit(result.cross_connects, ends)
+  claim lists_every_disagreement(result.disagreements, ends)
+  claim lists_only_disagreements(result.disagreements, ends)
+  claim lists_every_clash(result.clashes, ends)
+  claim lists_only_clashes(result.clashes, ends)
+
+  // Whatever the rules above say, no circuit is lost without a word.
+  claim every end in ends {
+    (any row in result.cross_connects { row.circuit == end.circuit and is_in(end, row.slot) })
+      or (any entry in result.disagreements { entry.ends.has(end) })
+      or any clash in result.clashes { clash.ends.has(end) }
+  }
+
+  // Nor is an engineer told to connect a circuit twice, or over a slot that's in dispute.
+  claim every i, a in result.cross_connects {
+    every j, b in result.cross_connects {
+      if a.circuit == b.circuit { i == j }
+    }
+  }
+
+  claim every row in result.cross_connects {
+    every clash in result.clashes {
+      clash.place.gateway != row.circuit.gateway or clash.place.slot != row.slot
+    }
+  }
+
   Sheet {
     cross_connects: cross_connects_in(ends),
     disagreements: disagreements_in(ends),
