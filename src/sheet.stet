@@ -84,6 +84,36 @@ spec fn lists_only_disagreements(entries: [Disagreement], ends: [End]) -> Bool {
   }
 }
 
+spec fn is_true_of(difference: Difference, circuit: Circuit, ends: [End]) -> Bool {
+  has_sdh = any end in ends { end.circuit == circuit and end.position is :sdh(_) }
+  has_sonet = any end in ends { end.circuit == circuit and end.position is :sonet(_) }
+  match difference {
+    :no_sdh_end => has_sonet and not has_sdh
+    :no_sonet_end => has_sdh and not has_sonet
+    :different_slots => has_sdh and has_sonet and any a in ends {
+      any b in ends {
+        a.circuit == circuit and b.circuit == circuit and slot_of(a) != slot_of(b)
+      }
+    }
+  }
+}
+
+// Each entry has the right reason, and just its own circuit's ends, in the order they were read.
+spec fn explains_disagreements(entries: [Disagreement], ends: [End]) -> Bool {
+  every entry in entries {
+    is_true_of(entry.difference, entry.circuit, ends)
+      and entry.ends == ends.filter(end => end.circuit == entry.circuit)
+  }
+}
+
+spec fn no_circuit_is_listed_twice(entries: [Disagreement]) -> Bool {
+  every i, a in entries {
+    every j, b in entries {
+      if a.circuit == b.circuit { i == j }
+    }
+  }
+}
+
 spec fn lists_every_clash(clashes: [Clash], ends: [End]) -> Bool {
   every end in ends {
     is_alone(ends, end.circuit, slot_of(end))
@@ -95,6 +125,19 @@ spec fn lists_only_clashes(clashes: [Clash], ends: [End]) -> Bool {
   every clash in clashes {
     any end in ends {
       is_at(end, clash.place) and not is_alone(ends, end.circuit, slot_of(end))
+    }
+  }
+}
+
+// Each entry has just the ends that name its slot, in the order they were read.
+spec fn explains_clashes(clashes: [Clash], ends: [End]) -> Bool {
+  every clash in clashes { clash.ends == ends.filter(end => is_at(end, clash.place)) }
+}
+
+spec fn no_slot_is_listed_twice(clashes: [Clash]) -> Bool {
+  every i, a in clashes {
+    every j, b in clashes {
+      if a.place == b.place { i == j }
     }
   }
 }
@@ -127,10 +170,15 @@ fn is_clash(ends: [End]) -> Bool { ends.any(end => end.circuit != ends[0].circui
 
 fn disagreements_in(ends: [End]) -> List<Disagreement> {
   claim lists_every_disagreement(result, ends) and lists_only_disagreements(result, ends)
+  claim explains_disagreements(result, ends) and no_circuit_is_listed_twice(result)
 
   var disagreements = List<Disagreement>()
   by_circuit = ends.group_by(end => end.circuit)
   for circuit, own in by_circuit {
+    invariant lists_only_disagreements(disagreements, ends)
+    invariant explains_disagreements(disagreements, ends)
+    invariant no_circuit_is_listed_twice(disagreements)
+    invariant every entry in disagreements { not _rest.has(entry.circuit) }
     invariant every end in ends {
       _rest.has(end.circuit)
         or agrees(ends, end.circuit, slot_of(end))
@@ -138,6 +186,7 @@ fn disagreements_in(ends: [End]) -> List<Disagreement> {
     }
 
     if difference_of(own) is some(difference) {
+      prove is_true_of(difference, circuit, ends)
       disagreements.push(Disagreement { circuit, difference, ends: own })
     }
   }
@@ -147,10 +196,15 @@ fn disagreements_in(ends: [End]) -> List<Disagreement> {
 
 fn clashes_in(ends: [End]) -> List<Clash> {
   claim lists_every_clash(result, ends) and lists_only_clashes(result, ends)
+  claim explains_clashes(result, ends) and no_slot_is_listed_twice(result)
 
   var clashes = List<Clash>()
   by_place = ends.group_by(end => place_of(end))
   for place, rivals in by_place {
+    invariant lists_only_clashes(clashes, ends)
+    invariant explains_clashes(clashes, ends)
+    invariant no_slot_is_listed_twice(clashes)
+    invariant every clash in clashes { not _rest.has(clash.place) }
     invariant every end in ends {
       _rest.has(place_of(end))
         or is_alone(ends, end.circuit, slot_of(end))
@@ -196,10 +250,16 @@ fn cross_connects_in(ends: [End]) -> List<CrossConnect> {
 pub fn Sheet.of(ends: [End]) -> Sheet {
   claim places_only_sound_circuits(result.cross_connects, ends)
   claim places_every_sound_circuit(result.cross_connects, ends)
+
   claim lists_every_disagreement(result.disagreements, ends)
   claim lists_only_disagreements(result.disagreements, ends)
+  claim explains_disagreements(result.disagreements, ends)
+  claim no_circuit_is_listed_twice(result.disagreements)
+
   claim lists_every_clash(result.clashes, ends)
   claim lists_only_clashes(result.clashes, ends)
+  claim explains_clashes(result.clashes, ends)
+  claim no_slot_is_listed_twice(result.clashes)
 
   // Whatever the rules above say, no circuit is lost without a word.
   claim every end in ends {

@@ -34,6 +34,18 @@ test "a circuit that one network has in two slots isn't placed" {
   expect summary([sdh("a", 1), sonet("a", 1), sdh("a", 2)]) == "a different_slots"
 }
 
+test "a missing end is the reason, even if the other network has two slots" {
+  expect summary([sdh("a", 1), sdh("a", 2)]) == "a no_sonet_end"
+  expect summary([sonet("a", 1), sonet("a", 2)]) == "a no_sdh_end"
+}
+
+test "an entry has its own ends, and no others" {
+  sheet = Sheet.of([sonet("a", 2), sdh("b", 2), sdh("a", 2, "far"), sdh("a", 1)])
+  expect sheet.disagreements.map(entry => entry.ends)
+    == [[sonet("a", 2), sdh("a", 1)], [sdh("b", 2)], [sdh("a", 2, "far")]]
+  expect sheet.clashes.map(clash => clash.ends) == [[sonet("a", 2), sdh("b", 2)]]
+}
+
 test "neither of two circuits gets a slot that both name" {
   expect summary([sdh("a", 1), sonet("a", 1), sdh("b", 1), sonet("b", 1)]) == "clash in 1"
 }
