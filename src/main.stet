@@ -6,7 +6,7 @@ import grants
 import io
 import system
 import ./exports { Exports, Reader }
-import ./records { Records }
+import ./records { End, Records, is_end_of }
 import ./report
 import ./sheet { Sheet }
 
@@ -26,7 +26,18 @@ table Outcome | exit_code: u8 {
 
 type Unreadable { message: Text }
 
+// Some line that the C module has returned has this end's names and numbers.
+spec fn was_read(end: End) -> Bool {
+  any Exports.next(_) returned answer {
+    answer is some(line) and is_end_of(end, end.source.file, line)
+  }
+}
+
 fn read_export(folder: grants.Readable, name: [u8], edit records: Records) {
+  claim before Exports.open(_, opened) { opened == name }
+  claim before Records.add(_, file, _) { file == system.decode_file_name(name) }
+  claim if succeeds { last Exports.next returned none }
+
   file = system.decode_file_name(name)
   {
     var reader = Reader.open(folder, name)
@@ -38,11 +49,37 @@ fn read_export(folder: grants.Readable, name: [u8], edit records: Records) {
 
 // Fails unless every export is read to its end, since a missed record could hide a clash.
 fn read_exports(folder: grants.Readable) -> Records {
+  claim if succeeds { Exports.open never failed and Exports.next never failed }
+  claim if succeeds {
+    any Exports.list(_) returned names {
+      names.size > 0 and every listed in names { read_export(name: listed) returned _ }
+    }
+  }
+
+  // Every line is accepted or rejected, and no end is made up.
+  claim if succeeds {
+    every Exports.next(_) returned answer {
+      if answer is some(line) {
+        any file: Text { result.accounts_for(file, line) }
+      }
+    }
+  }
+
+  claim if succeeds {
+    every end in result.ends { was_read(end) }
+  }
+
   names = Exports.list(folder) catch e { fail Unreadable { message: e.message } }
   if names.is_empty() { fail Unreadable { message: "There are no exports here" } }
 
   var records = Records.new()
-  for name in names.sorted() { read_export(folder, name, edit records) }
+  in_order = names.sorted()
+  for at, name in in_order {
+    invariant every done in in_order[..at] { read_export(name: done) returned _ }
+
+    read_export(folder, name, edit records)
+  }
+
   records
 }
 
@@ -50,7 +87,31 @@ fn stop(outcome: Outcome, message: Str) -> u8 {
   io.report(outcome.exit_code, "slotmap: {system.unquoted_line(message)}")
 }
 
+// No record was rejected, and every circuit is on the sheet.
+spec fn is_all_placed(read: Records) -> Bool {
+  read.rejections.is_empty() and sheet.is_all_sound(read.ends)
+}
+
 fn main() -> u8 {
+  // The only sheet that's printed is the one for all of the exports.
+  claim never uses Stdout except [io.write_stdout, cli.read, cli.report]
+  claim io.write_stdout.calls.size <= 1
+  claim before io.write_stdout(printed) {
+    any read_exports(_) returned read {
+      printed == report.text_of(Sheet.of(read.ends), read.rejections).bytes
+    }
+  }
+
+  // These are README.md's exit codes, written out so that a slip in Outcome would show.
+  claim if read_exports failed _ { result == 2 }
+  claim if io.write_stdout failed _ { result == 3 }
+  claim not read_exports returned _ or io.write_stdout called
+  claim if io.write_stdout returned _ {
+    every read_exports(_) returned read {
+      result == if is_all_placed(read) { 0 } else { 1 }
+    }
+  }
+
   options = cli.read<Options>("slotmap") catch e { return cli.report(e) }
   records = read_exports(grants.readable(options.folder.path())) catch e {
     return stop(:unreadable, "{options.folder.text()}: {e.message}")

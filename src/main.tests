@@ -54,3 +54,18 @@ test "no sheet is printed if an export can't be read to its end" {
   expect run("testdata/example") == 2 and Stdout.out == ""
   expect Log.lines == ["slotmap: testdata/example: sdh.csv: Input/output error"]
 }
+
+test "no sheet is printed if a later export fails partway" {
+  line = Line { number: 1, text: copy "x".bytes, content: :fault(:unknown_network) }
+  Exports.next.answer_next(none)
+  Exports.next.answer_next(line)
+  Exports.next.answer_next(glue.LibraryError { message: "Input/output error" })
+  expect run("testdata/example") == 2 and Stdout.out == ""
+  expect Log.lines == ["slotmap: testdata/example: sonet.csv: Input/output error"]
+}
+
+test "no sheet is printed if an export is gone by the time it's opened" {
+  Exports.list.answer_next([copy "sdh.csv".bytes, copy "vanished.csv".bytes])
+  expect run("testdata/example") == 2 and Stdout.out == ""
+  expect Log.lines == ["slotmap: testdata/example: vanished.csv: No such file or directory"]
+}

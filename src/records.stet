@@ -103,6 +103,11 @@ pub spec fn is_rejection_of(rejection: Rejection, file: Str, line: Line) -> Bool
     and rejection.source.line == line.number
 }
 
+pub spec fn Records.accounts_for(self, file: Str, line: Line) -> Bool {
+  (any end in @ends { is_end_of(end, file, line) })
+    or any rejection in @rejections { is_rejection_of(rejection, file, line) }
+}
+
 fn position_of(numbers: Numbers) -> Position {
   claim succeeds == is_in_range(numbers)
   claim if succeeds { numbers_of(result) == numbers }

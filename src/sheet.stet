@@ -52,6 +52,12 @@ spec fn is_alone(ends: [End], circuit: Circuit, slot: Slot) -> Bool {
   }
 }
 
+pub spec fn is_all_sound(ends: [End]) -> Bool {
+  every end in ends {
+    agrees(ends, end.circuit, slot_of(end)) and is_alone(ends, end.circuit, slot_of(end))
+  }
+}
+
 spec fn is_at(end: End, place: Place) -> Bool {
   end.circuit.gateway == place.gateway and is_in(end, place.slot)
 }
@@ -260,6 +266,8 @@ pub fn Sheet.of(ends: [End]) -> Sheet {
   claim lists_only_clashes(result.clashes, ends)
   claim explains_clashes(result.clashes, ends)
   claim no_slot_is_listed_twice(result.clashes)
+
+  claim (result.disagreements.is_empty() and result.clashes.is_empty()) == is_all_sound(ends)
 
   // Whatever the rules above say, no circuit is lost without a word.
   claim every end in ends {
