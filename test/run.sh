@@ -28,9 +28,13 @@ make_folder() {
   printf '%s\n' 'SONET,GW,a,6,7,1' "$@" > "$folder/sonet.csv"
 }
 
+snapshot() { find "$1" -printf '%p %m %s %T@ %C@\n' | sort; }
+
 make_folder clean
+before=$(snapshot clean)
 expect_exit 0 clean
 expect_text out '  3-7-1      6         7    1  a'
+[ "$(snapshot clean)" = "$before" ] || { echo "clean: the folder changed"; exit 1; }
 
 # Each kind of problem is enough by itself for an exit code of 1.
 make_folder disagree 'SONET,GW,b,1,1,1'
@@ -48,13 +52,36 @@ expect_text out 'sonet.csv:2: the VT group must be from 1 to 7'
 
 expect_no_sheet missing 'No such file or directory'
 
+expect_no_sheet clean/sdh.csv 'Not a directory'
+expect_no_sheet --wrong 'unknown option'
+
 mkdir empty
+expect_no_sheet empty 'There are no exports here'
+
+# Neither a subfolder nor a hidden file is an export.
+cp -R clean empty/old
+cp clean/sdh.csv empty/.upload.csv
 expect_no_sheet empty 'There are no exports here'
 
 make_folder linked
 echo 'a secret' > outside
 ln -s ../outside linked/link.csv
 expect_no_sheet linked 'link.csv: Not a plain file'
+
+# A link is refused wherever it leads, and one to a folder isn't skipped as a subfolder is.
+for target in sdh.csv ../clean nowhere; do
+  ln -sfn "$target" linked/link.csv
+  expect_no_sheet linked 'link.csv: Not a plain file'
+done
+
+make_folder escape
+ln -s nowhere "escape/$(printf 'a\033[2J')"
+expect_no_sheet escape 'a\x1b[2J: Not a plain file'
+
+# Each export is closed before the next is opened.
+make_folder many
+for n in $(seq 500); do echo 'SDH,GW,a,2,3-7-1' > "many/$n.csv"; done
+(ulimit -n 128; expect_exit 0 many)
 
 make_folder piped
 mkfifo piped/pipe.csv
