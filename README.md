@@ -49,15 +49,36 @@ The VC-4 is from 1 to 256, and the STS-1 from 1 to 768. K, M and the VT2 are fro
 The C module that parses them is in legacy/, and src/exports.c connects it to the rest.
 
 ## What's proved
+The proofs begin with the lines that the C module returns, whatever they hold, and end with the four lists, before they're turned into text.
+
+**The mapping**
 - Different TU-12 addresses get different slots, each inside its own VC-4's STS-3c. Mapping a slot back gives the same VC-4 and K-L-M.
-- Whatever numbers the C module returns, a record that's out of range goes on the list of rejections and isn't mapped. An accepted one keeps its names and numbers.
-- No two rows of the sheet have the same slot at the same gateway.
-- Among the accepted records, a circuit is placed exactly when both networks have it in one slot, and neither has another circuit there.
-- Every circuit whose ends disagree is listed, and so is every slot that circuits share. Nothing else is on those two lists.
 
-## What's only tested, or checked at run time
-The C module is only tested. So are the check that a name is printable, the passing of every export through the steps above, the printed text and the exit codes. One test compares the built program with a separate model, on damaged exports and on eight full gateways.
+**Records**
+- A record is accepted exactly when its numbers are in range and both its names are printable UTF-8 and not empty. It keeps its names, numbers, file and line.
+- Any other line is rejected and isn't mapped. Its rejection has its file, line and text, and a reason that's true of it, such as the first number that's out of range. If the C module couldn't parse the line, the reason is the one that the module gave.
 
-The C module runs in a sandbox, where it can read only the folder that you name and the system's own programs and libraries. It can't write files or use the network. Each of its answers is checked against its type.
+**The sheet**
+- No two rows have the same slot at the same gateway, and no circuit has two rows at one gateway.
+- Among the accepted records, a circuit is placed exactly when both networks have it in one slot and no other, and neither has another circuit there.
+- Every circuit whose ends disagree is listed once, with the right reason and exactly its own ends. Every slot that circuits share is listed once, with exactly the ends that name it. Nothing else is on those two lists.
+- So every accepted record is on the sheet or on one of those lists, and no row is in a slot that's listed as shared.
 
+**The command**
+- A sheet is printed only if the C module found exports, and read each to its end without an error. It's made from every line that the module returned, and from no other ends.
+- Once the sheet is written, the exit code is 0 if no record was rejected and every circuit was placed, and otherwise 1. It's 2 if the exports can't be read, and 3 if the write fails.
+
+The proofs don't rule out a crash, as when memory runs out.
+
+## What's only tested
+- The C module and src/exports.c: which files are exports, and how their bytes become lines, names and numbers. test/sanitize.sh also runs the module under the address and undefined-behavior sanitizers, if the C compiler has them.
+- The printed text: that it shows every entry, with the right words and numbers, in the right order, and with no control characters from the exports.
+- That the exports are read once each and in order, and that a wrong command line exits with 2.
+
+test/model.py compares every line that the built program prints, and its exit code, with a separate model. It tries folders of several exports that are damaged, that crowd circuits into a few slots, and that fill eight gateways.
+
+## What's checked at run time
+The C module runs in a sandbox, where it can read only the folder that you name and the system's own programs and libraries. It can't write files or use the network, and package.stet refuses a build that leaves the sandbox out. Each of its answers is checked against its type.
+
+## Speed
 A million circuits (64 full gateways) took about 11 seconds and 1.4 GB.
