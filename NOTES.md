@@ -21,6 +21,7 @@
 ## Other rules
 - Subfolders and names that begin with a dot aren't exports, so an element manager can write a hidden file and then rename it.
 - If an export can't be read, or is a link, a pipe or a device, no sheet is printed, since a missed record could hide a shared slot. A folder with no exports is an error too.
+- Nor is a sheet printed if an export's size or modification time changes while it's being read. Renaming a new file over it doesn't stop the run.
 - Every export counts, and a newer one doesn't replace an older one. A record that's repeated changes nothing, but a circuit that one network has in two slots disagrees.
 - A circuit's ends are matched by the gateway's name and its own, so it may cross several gateways. Names are compared exactly, including their case.
 - A name is printable UTF-8, isn't empty and has no comma. Control characters, line and paragraph separators, direction marks and U+10FE80 to U+10FEFF aren't printable. Quotes aren't special. A number is digits alone. A record that breaks these rules is rejected and listed.

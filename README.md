@@ -72,6 +72,7 @@ The proofs don't rule out a crash, as when memory runs out.
 
 ## What's only tested
 - The C module and src/exports.c: which files are exports, and how their bytes become lines, names and numbers. test/sanitize.sh also runs the module under the address and undefined-behavior sanitizers, if the C compiler has them.
+- That an export which is written to while it's being read stops the run.
 - The printed text: that it shows every entry, with the right words and numbers, in the right order, and with no control characters from the exports.
 - That the exports are read once each and in order, and that a wrong command line exits with 2.
 

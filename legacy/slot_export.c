@@ -15,8 +15,15 @@
 #define SONET_FIELDS 6
 #define FIRST_NUMBER_FIELD 3
 
+#ifdef __APPLE__
+#define MODIFIED_NANOSECONDS(status) ((status).st_mtimensec)
+#else
+#define MODIFIED_NANOSECONDS(status) ((status).st_mtim.tv_nsec)
+#endif
+
 struct sx_reader {
     FILE *file;
+    struct stat when_opened;
     int64_t line_number;
     char *buffer;
     size_t capacity;
@@ -132,6 +139,22 @@ static int grow(struct sx_reader *reader)
     return 0;
 }
 
+/*
+ * Returns SX_END unless the file was written to after it was opened, since what was read could then
+ * be parts of two versions. This ignores st_ctime, which also moves when a file is renamed over it.
+ */
+static int end_if_unchanged(const struct sx_reader *reader)
+{
+    struct stat now;
+
+    if (fstat(fileno(reader->file), &now) != 0)
+        return errno;
+    if (now.st_size != reader->when_opened.st_size || now.st_mtime != reader->when_opened.st_mtime ||
+        MODIFIED_NANOSECONDS(now) != MODIFIED_NANOSECONDS(reader->when_opened))
+        return SX_CHANGED;
+    return SX_END;
+}
+
 /* A lone CR ends a line too. Otherwise a comment could swallow the records that follow it. */
 static int read_line(struct sx_reader *reader, struct sx_span *text)
 {
@@ -152,7 +175,7 @@ static int read_line(struct sx_reader *reader, struct sx_span *text)
     if (ferror(reader->file))
         return errno != 0 ? errno : EIO;
     if (c == EOF && size == 0)
-        return SX_END;
+        return end_if_unchanged(reader);
 
     reader->line_number++;
     text->data = reader->buffer;
@@ -202,9 +225,8 @@ int sx_list(const char *folder, void (*visit)(const char *name, void *context), 
 }
 
 /* Opens only a plain file. A link could lead out of the folder, and a pipe could block forever. */
-static int open_plain_file(const char *folder, const char *name, FILE **file)
+static int open_plain_file(const char *folder, const char *name, struct sx_reader *reader)
 {
-    struct stat status;
     int folder_fd, fd, error;
 
     folder_fd = open(folder, O_RDONLY | O_DIRECTORY);
@@ -216,11 +238,11 @@ static int open_plain_file(const char *folder, const char *name, FILE **file)
     if (fd < 0)
         return error == ELOOP ? SX_NOT_A_FILE : error;
 
-    if (fstat(fd, &status) != 0)
+    if (fstat(fd, &reader->when_opened) != 0)
         error = errno;
-    else if (!S_ISREG(status.st_mode))
+    else if (!S_ISREG(reader->when_opened.st_mode))
         error = SX_NOT_A_FILE;
-    else if ((*file = fdopen(fd, "rb")) == NULL)
+    else if ((reader->file = fdopen(fd, "rb")) == NULL)
         error = errno;
     else
         return 0;
@@ -235,7 +257,7 @@ int sx_open(const char *folder, const char *name, struct sx_reader **reader)
 
     if (opened == NULL)
         return ENOMEM;
-    error = open_plain_file(folder, name, &opened->file);
+    error = open_plain_file(folder, name, opened);
     if (error != 0) {
         free(opened);
         return error;
@@ -253,5 +275,9 @@ void sx_close(struct sx_reader *reader)
 
 const char *sx_strerror(int error)
 {
-    return error == SX_NOT_A_FILE ? "Not a plain file" : strerror(error);
+    switch (error) {
+    case SX_NOT_A_FILE: return "Not a plain file";
+    case SX_CHANGED: return "Changed while it was read";
+    default: return strerror(error);
+    }
 }
