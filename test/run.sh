@@ -92,6 +92,9 @@ echo 'SONET,GW,b,1,1,1' > "latin1/$(printf 'z\374rich.csv')"
 expect_exit 1 latin1
 expect_text out 'rich.csv:1)'
 
+make_folder "$(printf 'z\374rich')"
+expect_exit 0 "$(printf 'z\374rich')"
+
 code=0
 "$PROGRAM" clean > /dev/full 2> err || code=$?
 [ "$code" = 3 ] || { echo "a full disk: expected exit code 3, but got $code"; exit 1; }
