@@ -19,6 +19,7 @@
 6. The C module reads exports only from the folder that I named, and changes nothing.
 
 ## Other rules
+- The names of the folder and its exports needn't be UTF-8. A folder with a line feed in its path is refused.
 - Subfolders and names that begin with a dot aren't exports, so an element manager can write a hidden file and then rename it.
 - If an export can't be read, or is a link, a pipe or a device, no sheet is printed, since a missed record could hide a shared slot. A folder with no exports is an error too.
 - Nor is a sheet printed if an export's size or modification time changes while it's being read. Renaming a new file over it doesn't stop the run.

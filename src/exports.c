@@ -31,11 +31,25 @@ static Content content_of(const struct sx_line *line) {
   abort();
 }
 
+// A granted path arrives as text, in which U+10FE00 + b stands for a byte b that isn't UTF-8, as in
+// system.decode_file_name. This returns the bytes that the file system knows it by.
+static const char *path_of(Text folder) {
+  const unsigned char *from = (const unsigned char *)folder.data;
+  char *path = stet_allocate(folder.size + 1), *to = path;
+  while (*from != 0) {
+    bool is_stand_in = from[0] == 0xf4 && from[1] == 0x8f && (from[2] == 0xba || from[2] == 0xbb);
+    *to++ = (char)(is_stand_in ? (from[2] & 0x03) << 6 | (from[3] & 0x3f) : from[0]);
+    from += is_stand_in ? 4 : 1;
+  }
+  *to = 0;
+  return path;
+}
+
 static void add_name(const char *name, void *names) { stet_push((BytesList *)names, stet_bytes(name, strlen(name))); }
 
 static StetOutcome exports_list(Text folder, StetOutcome ok(BytesList result)) {
   BytesList names = {0};
-  int error = sx_list(folder.data, add_name, &names);
+  int error = sx_list(path_of(folder), add_name, &names);
   return error != 0 ? stet_fail("%s", sx_strerror(error)) : ok(names);
 }
 
@@ -45,7 +59,7 @@ static StetOutcome exports_Reader_open(Text folder, Bytes name, StetOutcome ok(R
   if (strlen(terminated) != name.size) return stet_fail("a file's name can't have a zero byte");
 
   struct sx_reader *reader;
-  int error = sx_open(folder.data, terminated, &reader);
+  int error = sx_open(path_of(folder), terminated, &reader);
   return error != 0 ? stet_fail("%s", sx_strerror(error)) : ok((Reader *)reader);
 }
 
