@@ -65,7 +65,7 @@ The proofs begin with the lines that the C module returns, whatever they hold, a
 - So every accepted record is on the sheet or on one of those lists, and no row is in a slot that's listed as shared.
 
 **The command**
-- A sheet is printed only if the C module found exports, and read each to its end without an error. It's made from every line that the module returned, and from no other ends.
+- Given a good command line, it writes a sheet exactly when the C module found exports, and read each to its end without an error. The sheet and the lists are made from every line that the module returned, and from no others.
 - Once the sheet is written, the exit code is 0 if no record was rejected and every circuit was placed, and otherwise 1. It's 2 if the exports can't be read, and 3 if the write fails.
 
 The proofs don't rule out a crash, as when memory runs out.

@@ -6,7 +6,7 @@ import grants
 import io
 import system
 import ./exports { Exports, Reader }
-import ./records { End, Records, is_end_of }
+import ./records { End, Records, Rejection, is_end_of, is_rejection_of }
 import ./report
 import ./sheet { Sheet }
 
@@ -33,6 +33,13 @@ spec fn was_read(end: End) -> Bool {
   }
 }
 
+// Some line that the C module has returned is the one that this rejection quotes.
+spec fn was_refused(rejection: Rejection) -> Bool {
+  any Exports.next(_) returned answer {
+    answer is some(line) and is_rejection_of(rejection, rejection.source.file, line)
+  }
+}
+
 fn read_export(folder: grants.Readable, name: [u8], edit records: Records) {
   claim before Exports.open(_, opened) { opened == name }
   claim before Records.add(_, file, _) { file == system.decode_file_name(name) }
@@ -56,7 +63,7 @@ fn read_exports(folder: grants.Readable) -> Records {
     }
   }
 
-  // Every line is accepted or rejected, and no end is made up.
+  // Every line is accepted or rejected, and no end or rejection is made up.
   claim if succeeds {
     every Exports.next(_) returned answer {
       if answer is some(line) {
@@ -67,6 +74,18 @@ fn read_exports(folder: grants.Readable) -> Records {
 
   claim if succeeds {
     every end in result.ends { was_read(end) }
+  }
+
+  claim if succeeds {
+    every rejection in result.rejections { was_refused(rejection) }
+  }
+
+  // It gives up only for an error from the C module, or a folder with no exports.
+  claim if fails {
+    Exports.list failed _
+      or Exports.open failed _
+      or Exports.next failed _
+      or any Exports.list(_) returned names { names.is_empty() }
   }
 
   names = Exports.list(folder) catch e { fail Unreadable { message: e.message } }
@@ -106,6 +125,7 @@ fn main() -> u8 {
   claim if read_exports failed _ { result == 2 }
   claim if io.write_stdout failed _ { result == 3 }
   claim not read_exports returned _ or io.write_stdout called
+  claim cli.read failed _ or read_exports called
   claim if io.write_stdout returned _ {
     every read_exports(_) returned read {
       result == if is_all_placed(read) { 0 } else { 1 }
