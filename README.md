@@ -44,6 +44,8 @@ Each file in the folder has one record on a line. Blank lines and lines that beg
     SDH,gateway,circuit,VC-4,K-L-M
     SONET,gateway,circuit,STS-1,VT group,VT2
 
+Write an export under a name that begins with a dot, and then rename it, since a half-written one can pass for complete. Save the sheet somewhere else, or a later run will read it as an export.
+
 The VC-4 is from 1 to 256, and the STS-1 from 1 to 768. K, M and the VT2 are from 1 to 3, and L and the VT group from 1 to 7. NOTES.md has the finer rules, and the open questions.
 
 The C module that parses them is in legacy/, and src/exports.c connects it to the rest.
