@@ -6,7 +6,7 @@ import grants
 import io
 import system
 import ./exports { Exports, Reader }
-import ./records { End, Records, Rejection, is_end_of, is_rejection_of }
+import ./records { Holder, Records, Rejection, is_holder_of, is_rejection_of }
 import ./report
 import ./sheet { Sheet }
 
@@ -26,10 +26,10 @@ table Outcome | exit_code: u8 {
 
 type Unreadable { message: Text }
 
-// Some line that the C module has returned has this end's names and numbers.
-spec fn was_read(end: End) -> Bool {
+// Some line that the C module has returned has this holder's names and numbers.
+spec fn was_read(holder: Holder) -> Bool {
   any Exports.next(_) returned answer {
-    answer is some(line) and is_end_of(end, end.source.file, line)
+    answer is some(line) and is_holder_of(holder, holder.source.file, line)
   }
 }
 
@@ -63,7 +63,7 @@ fn read_exports(folder: grants.Readable) -> Records {
     }
   }
 
-  // Every line is accepted or rejected, and no end or rejection is made up.
+  // Every line is accepted or rejected, and no holder or rejection is made up.
   claim if succeeds {
     every Exports.next(_) returned answer {
       if answer is some(line) {
@@ -73,7 +73,7 @@ fn read_exports(folder: grants.Readable) -> Records {
   }
 
   claim if succeeds {
-    every end in result.ends { was_read(end) }
+    every holder in result.holders { was_read(holder) }
   }
 
   claim if succeeds {
@@ -108,7 +108,7 @@ fn stop(outcome: Outcome, message: Str) -> u8 {
 
 // No record was rejected, and every circuit is on the sheet.
 spec fn is_all_placed(read: Records) -> Bool {
-  read.rejections.is_empty() and sheet.is_all_sound(read.ends)
+  read.rejections.is_empty() and sheet.is_all_sound(read.holders)
 }
 
 fn main() -> u8 {
@@ -117,7 +117,7 @@ fn main() -> u8 {
   claim io.write_stdout.calls.size <= 1
   claim before io.write_stdout(printed) {
     any read_exports(_) returned read {
-      printed == report.text_of(Sheet.of(read.ends), read.rejections).bytes
+      printed == report.text_of(Sheet.of(read.holders), read.rejections).bytes
     }
   }
 
@@ -137,7 +137,7 @@ fn main() -> u8 {
     return stop(:unreadable, "{options.folder.text()}: {e.message}")
   }
 
-  sheet = Sheet.of(records.ends)
+  sheet = Sheet.of(records.holders)
   io.write_stdout(report.text_of(sheet, records.rejections)) catch e {
     return stop(:output_lost, "the sheet is incomplete: {e}")
   }

@@ -1,4 +1,4 @@
-// Checks each record that comes from the C module, and keeps it as a circuit's end or rejects it.
+// Checks each record that comes from the C module, and keeps it as a slot's holder or rejects it.
 import ./exports { Content, Fault, Line, Numbers }
 import ./slots { Address, K, L, M, Slot, Sts1, Vc4, Vt2, VtGroup }
 
@@ -9,13 +9,15 @@ pub data Circuit { gateway: Text, name: Text }
 pub type Position = sdh(Address) | sonet(Slot)
 
 pub data Source { file: Text, line: Int }
-pub data End { circuit: Circuit, position: Position, source: Source }
+
+// A record that names a slot at a gateway, which no other circuit may then be placed in.
+pub data Holder { circuit: Circuit, position: Position, source: Source }
 
 pub type Reason = out_of_range(Field) | bad_name | unreadable(Fault)
 pub type Field = vc4 | k | l | m | sts1 | group | vt2
 pub data Rejection { reason: Reason, text: Text, source: Source }
 
-pub type Records { pub readonly ends: List<End>, pub readonly rejections: List<Rejection> }
+pub type Records { pub readonly holders: List<Holder>, pub readonly rejections: List<Rejection> }
 
 // Restates the ranges without using the types that enforce them.
 spec fn is_in_range(numbers: Numbers) -> Bool {
@@ -84,15 +86,15 @@ spec fn is_reason_for(reason: Reason, content: Content) -> Bool {
   }
 }
 
-// The end has the line's names and numbers, and says where it came from.
-pub spec fn is_end_of(end: End, file: Str, line: Line) -> Bool {
+// The holder has the line's names and numbers, and says where it came from.
+pub spec fn is_holder_of(holder: Holder, file: Str, line: Line) -> Bool {
   is_acceptable(line.content)
     and line.content is :record(record)
-    and numbers_of(end.position) == record.numbers
-    and end.circuit.gateway.bytes == record.gateway
-    and end.circuit.name.bytes == record.circuit
-    and end.source.file == file
-    and end.source.line == line.number
+    and numbers_of(holder.position) == record.numbers
+    and holder.circuit.gateway.bytes == record.gateway
+    and holder.circuit.name.bytes == record.circuit
+    and holder.source.file == file
+    and holder.source.line == line.number
 }
 
 // The rejection quotes the line, and says where it came from and what's wrong with it.
@@ -104,7 +106,7 @@ pub spec fn is_rejection_of(rejection: Rejection, file: Str, line: Line) -> Bool
 }
 
 pub spec fn Records.accounts_for(self, file: Str, line: Line) -> Bool {
-  (any end in @ends { is_end_of(end, file, line) })
+  (any holder in @holders { is_holder_of(holder, file, line) })
     or any rejection in @rejections { is_rejection_of(rejection, file, line) }
 }
 
@@ -137,42 +139,42 @@ fn name_of(bytes: [u8]) -> Text? {
   name
 }
 
-fn end_of(content: Content, source: Source) -> End {
+fn holder_of(content: Content, source: Source) -> Holder {
   match content {
     :fault(fault) => fail Reason.unreadable(fault)
     :record(record) => {
       position = position_of(record.numbers)
       gateway = name_of(record.gateway) else fail Reason.bad_name
       name = name_of(record.circuit) else fail Reason.bad_name
-      End { circuit: Circuit { gateway, name }, position, source }
+      Holder { circuit: Circuit { gateway, name }, position, source }
     }
   }
 }
 
-pub fn Records.new() -> Records { Records { ends: [], rejections: [] } }
+pub fn Records.new() -> Records { Records { holders: [], rejections: [] } }
 
 pub fn Records.add(edit self, file: Str, line: Line) {
-  // A good record becomes an end that has the same names and numbers.
+  // A good record becomes a holder that has the same names and numbers.
   claim if is_acceptable(line.content) {
     @rejections == old @rejections
-      and @ends.last() is some(end)
-      and @ends == old @ends + [end]
-      and is_end_of(end, file, line)
+      and @holders.last() is some(holder)
+      and @holders == old @holders + [holder]
+      and is_holder_of(holder, file, line)
   }
 
   // Any other line is listed with the right reason, and adds nothing to be mapped.
   claim if not is_acceptable(line.content) {
-    @ends == old @ends
+    @holders == old @holders
       and @rejections.last() is some(rejection)
       and @rejections == old @rejections + [rejection]
       and is_rejection_of(rejection, file, line)
   }
 
   source = Source { file, line: line.number }
-  end = end_of(line.content, source) catch reason {
+  holder = holder_of(line.content, source) catch reason {
     @rejections.push(Rejection { reason, text: line.text.utf8_lossy(), source })
     return
   }
 
-  @ends.push(end)
+  @holders.push(holder)
 }

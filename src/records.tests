@@ -13,21 +13,22 @@ fn record(numbers: Numbers, gateway: [u8] = "GW", circuit: [u8] = "a") -> Conten
 fn is_rejected(content: Content, reason: Reason) -> Bool {
   records = records_of(content)
   source = Source { file: "a.csv", line: 7 }
-  records.ends.is_empty() and records.rejections == [Rejection { reason, text: "the line", source }]
+  records.holders.is_empty()
+    and records.rejections == [Rejection { reason, text: "the line", source }]
 }
 
 test "a record in range becomes an end" {
   records = records_of(record(:sdh(256, 3, 7, 3), "Zürich", "ZRH-NYC 1"))
   expect records.rejections.is_empty()
-  expect records.ends == [
-    End {
+  expect records.holders == [
+    Holder {
       circuit: Circuit { gateway: "Zürich", name: "ZRH-NYC 1" },
       position: :sdh(Address { vc4: 256, k: 3, l: 7, m: 3 }),
       source: Source { file: "a.csv", line: 7 },
     },
   ]
 
-  expect records_of(record(:sonet(768, 7, 3))).ends.map(end => end.position)
+  expect records_of(record(:sonet(768, 7, 3))).holders.map(end => end.position)
     == [Position.sonet(Slot { sts1: 768, group: 7, vt2: 3 })]
 }
 
@@ -62,7 +63,7 @@ test "a name that's empty or unsafe to print is rejected" {
 test "a name may have any character that's printable" {
   name = each("~", "a b", "#1", `"a"`, "\u{a1}", "東京", "القاهرة", "\u{1f4de}")
   records = records_of(record(:sdh(1, 1, 1, 1), name, name))
-  expect records.ends.map(end => end.circuit) == [Circuit { gateway: name, name }]
+  expect records.holders.map(end => end.circuit) == [Circuit { gateway: name, name }]
 }
 
 test "a name that could break a row or turn it around is rejected" {

@@ -1,7 +1,7 @@
 // Writes the cross-connect sheet, and the lists of what was left off it.
 import printf
 import ./exports { Fault }
-import ./records { End, Field, Reason, Rejection, Source }
+import ./records { Field, Holder, Reason, Rejection, Source }
 import ./sheet { Clash, CrossConnect, Difference, Disagreement, Sheet }
 import ./slots { Address, Slot, Vc4 }
 
@@ -49,14 +49,14 @@ fn describe_slot(slot: Slot) -> Text {
   "STS-3c {sts3c} STS-1 {slot.sts1} VT group {slot.group} VT2 {slot.vt2}"
 }
 
-// Gives the end as its own network has it, and then as the other would.
-fn describe_end(end: End) -> Text {
-  position = match end.position {
+// Gives the holder's slot as its own network has it, and then as the other would.
+fn describe_holder(holder: Holder) -> Text {
+  position = match holder.position {
     :sdh(address) => "SDH has {describe_address(address)} = {describe_slot(address.slot())}"
     :sonet(slot) => "SONET has {describe_slot(slot)} = {describe_address(slot.address())}"
   }
 
-  "{position} ({describe_source(end.source)})"
+  "{position} ({describe_source(holder.source)})"
 }
 
 fn slot_order(slot: Slot) -> (Int, Int, Int) { (slot.sts1, slot.group, slot.vt2) }
@@ -88,7 +88,7 @@ fn add_disagreements(edit out: Text, entries: [Disagreement]) {
   for entry in entries.sorted_by(each => (each.circuit.gateway[..], each.circuit.name[..])) {
     circuit = entry.circuit
     out.add("\n{circuit.gateway}: {circuit.name}: {describe_difference(entry.difference)}\n")
-    for end in entry.ends { out.add("  {describe_end(end)}\n") }
+    for end in entry.ends { out.add("  {describe_holder(end)}\n") }
   }
 }
 
@@ -96,7 +96,9 @@ fn add_clashes(edit out: Text, clashes: [Clash]) {
   out.add("\nSlots named by more than one circuit: {clashes.size}\n")
   for clash in clashes.sorted_by(each => (each.place.gateway[..], slot_order(each.place.slot))) {
     out.add("\n{clash.place.gateway}: {describe_slot(clash.place.slot)}\n")
-    for end in clash.ends { out.add("  {end.circuit.name}: {describe_end(end)}\n") }
+    for holder in clash.holders {
+      out.add("  {holder.circuit.name}: {describe_holder(holder)}\n")
+    }
   }
 }
 

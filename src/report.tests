@@ -1,10 +1,10 @@
 import ./records { Circuit, Position }
 
-fn end(gateway: Str, name: Str, position: Position) -> End {
-  End { circuit: Circuit { gateway, name }, position, source: Source { file: "a.csv", line: 4 } }
+fn end(gateway: Str, name: Str, position: Position) -> Holder {
+  Holder { circuit: Circuit { gateway, name }, position, source: Source { file: "a.csv", line: 4 } }
 }
 
-fn both_ends(gateway: Str, name: Str, address: Address) -> List<End> {
+fn both_ends(gateway: Str, name: Str, address: Address) -> List<Holder> {
   [end(gateway, name, :sdh(address)), end(gateway, name, :sonet(address.slot()))]
 }
 
@@ -74,7 +74,7 @@ test "a rejected record and its file's name can't control the terminal" {
 }
 
 // Returns the lines that begin an entry, or one of the four lists.
-fn headings_of(ends: [End]) -> List<Text> {
+fn headings_of(ends: [Holder]) -> List<Text> {
   text = text_of(Sheet.of(ends), [])
   text.lines()
     .filter(line => not line.is_empty() and not line.starts_with(" "))
@@ -99,7 +99,7 @@ test "disagreements are in order of gateway, and then of circuit" {
   ]
 }
 
-fn shared_slot(gateway: Str, slot: Slot) -> List<End> {
+fn shared_slot(gateway: Str, slot: Slot) -> List<Holder> {
   both_ends(gateway, "a {slot}", slot.address()) + both_ends(gateway, "b {slot}", slot.address())
 }
 

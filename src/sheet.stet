@@ -1,5 +1,5 @@
 // Compares what the two networks say, and decides which circuits go on the cross-connect sheet.
-import ./records { Circuit, End }
+import ./records { Circuit, Holder }
 import ./slots { Slot }
 
 // A slot at one gateway.
@@ -8,10 +8,10 @@ pub data Place { gateway: Text, slot: Slot }
 pub data CrossConnect { circuit: Circuit, slot: Slot }
 
 pub type Difference = no_sdh_end | no_sonet_end | different_slots
-pub data Disagreement { circuit: Circuit, difference: Difference, ends: List<End> }
+pub data Disagreement { circuit: Circuit, difference: Difference, ends: List<Holder> }
 
 // A slot that's named by more than one circuit.
-pub data Clash { place: Place, ends: List<End> }
+pub data Clash { place: Place, holders: List<Holder> }
 
 pub type Sheet {
   pub readonly cross_connects: List<CrossConnect>,
@@ -28,76 +28,80 @@ spec fn no_slot_is_shared(rows: [CrossConnect]) -> Bool {
   }
 }
 
-// Says whether an end is in this slot, in the words of its own network.
-spec fn is_in(end: End, slot: Slot) -> Bool {
-  match end.position {
+// Says whether a holder is in this slot, in the words of its own network.
+spec fn is_in(holder: Holder, slot: Slot) -> Bool {
+  match holder.position {
     :sdh(address) => address == slot.address()
     :sonet(named) => named == slot
   }
 }
 
 // Both networks have the circuit in this slot, and neither has it in another.
-spec fn agrees(ends: [End], circuit: Circuit, slot: Slot) -> Bool {
-  (any end in ends { end.circuit == circuit and end.position is :sdh(_) })
-    and (any end in ends { end.circuit == circuit and end.position is :sonet(_) })
-    and every end in ends {
-      if end.circuit == circuit { is_in(end, slot) }
+spec fn agrees(holders: [Holder], circuit: Circuit, slot: Slot) -> Bool {
+  (any holder in holders { holder.circuit == circuit and holder.position is :sdh(_) })
+    and (any holder in holders { holder.circuit == circuit and holder.position is :sonet(_) })
+    and every holder in holders {
+      if holder.circuit == circuit { is_in(holder, slot) }
     }
 }
 
 // Neither network has any other circuit in this slot at the circuit's gateway.
-spec fn is_alone(ends: [End], circuit: Circuit, slot: Slot) -> Bool {
-  every end in ends {
-    if end.circuit.gateway == circuit.gateway and is_in(end, slot) { end.circuit == circuit }
-  }
-}
-
-pub spec fn is_all_sound(ends: [End]) -> Bool {
-  every end in ends {
-    agrees(ends, end.circuit, slot_of(end)) and is_alone(ends, end.circuit, slot_of(end))
-  }
-}
-
-spec fn is_at(end: End, place: Place) -> Bool {
-  end.circuit.gateway == place.gateway and is_in(end, place.slot)
-}
-
-// A circuit is placed only where both its ends are, and never on top of another circuit.
-spec fn places_only_sound_circuits(rows: [CrossConnect], ends: [End]) -> Bool {
-  every row in rows {
-    agrees(ends, row.circuit, row.slot) and is_alone(ends, row.circuit, row.slot)
-  }
-}
-
-spec fn places_every_sound_circuit(rows: [CrossConnect], ends: [End]) -> Bool {
-  every end in ends {
-    if agrees(ends, end.circuit, slot_of(end)) and is_alone(ends, end.circuit, slot_of(end)) {
-      rows.has(CrossConnect { circuit: end.circuit, slot: slot_of(end) })
+spec fn is_alone(holders: [Holder], circuit: Circuit, slot: Slot) -> Bool {
+  every holder in holders {
+    if holder.circuit.gateway == circuit.gateway and is_in(holder, slot) {
+      holder.circuit == circuit
     }
   }
 }
 
-spec fn lists_every_disagreement(entries: [Disagreement], ends: [End]) -> Bool {
-  every end in ends {
-    agrees(ends, end.circuit, slot_of(end))
-      or any entry in entries { entry.circuit == end.circuit and entry.ends.has(end) }
+pub spec fn is_all_sound(holders: [Holder]) -> Bool {
+  every holder in holders {
+    agrees(holders, holder.circuit, slot_of(holder))
+      and is_alone(holders, holder.circuit, slot_of(holder))
   }
 }
 
-spec fn lists_only_disagreements(entries: [Disagreement], ends: [End]) -> Bool {
+spec fn is_at(holder: Holder, place: Place) -> Bool {
+  holder.circuit.gateway == place.gateway and is_in(holder, place.slot)
+}
+
+// A circuit is placed only where both its ends are, and never on top of another circuit.
+spec fn places_only_sound_circuits(rows: [CrossConnect], holders: [Holder]) -> Bool {
+  every row in rows {
+    agrees(holders, row.circuit, row.slot) and is_alone(holders, row.circuit, row.slot)
+  }
+}
+
+spec fn places_every_sound_circuit(rows: [CrossConnect], holders: [Holder]) -> Bool {
+  every holder in holders {
+    if agrees(holders, holder.circuit, slot_of(holder))
+        and is_alone(holders, holder.circuit, slot_of(holder)) {
+      rows.has(CrossConnect { circuit: holder.circuit, slot: slot_of(holder) })
+    }
+  }
+}
+
+spec fn lists_every_disagreement(entries: [Disagreement], holders: [Holder]) -> Bool {
+  every holder in holders {
+    agrees(holders, holder.circuit, slot_of(holder))
+      or any entry in entries { entry.circuit == holder.circuit and entry.ends.has(holder) }
+  }
+}
+
+spec fn lists_only_disagreements(entries: [Disagreement], holders: [Holder]) -> Bool {
   every entry in entries {
-    every slot: Slot { not agrees(ends, entry.circuit, slot) }
+    every slot: Slot { not agrees(holders, entry.circuit, slot) }
   }
 }
 
-spec fn is_true_of(difference: Difference, circuit: Circuit, ends: [End]) -> Bool {
-  has_sdh = any end in ends { end.circuit == circuit and end.position is :sdh(_) }
-  has_sonet = any end in ends { end.circuit == circuit and end.position is :sonet(_) }
+spec fn is_true_of(difference: Difference, circuit: Circuit, holders: [Holder]) -> Bool {
+  has_sdh = any holder in holders { holder.circuit == circuit and holder.position is :sdh(_) }
+  has_sonet = any holder in holders { holder.circuit == circuit and holder.position is :sonet(_) }
   match difference {
     :no_sdh_end => has_sonet and not has_sdh
     :no_sonet_end => has_sdh and not has_sonet
-    :different_slots => has_sdh and has_sonet and any a in ends {
-      any b in ends {
+    :different_slots => has_sdh and has_sonet and any a in holders {
+      any b in holders {
         a.circuit == circuit and b.circuit == circuit and slot_of(a) != slot_of(b)
       }
     }
@@ -105,10 +109,10 @@ spec fn is_true_of(difference: Difference, circuit: Circuit, ends: [End]) -> Boo
 }
 
 // Each entry has the right reason, and just its own circuit's ends, in the order they were read.
-spec fn explains_disagreements(entries: [Disagreement], ends: [End]) -> Bool {
+spec fn explains_disagreements(entries: [Disagreement], holders: [Holder]) -> Bool {
   every entry in entries {
-    is_true_of(entry.difference, entry.circuit, ends)
-      and entry.ends == ends.filter(end => end.circuit == entry.circuit)
+    is_true_of(entry.difference, entry.circuit, holders)
+      and entry.ends == holders.filter(holder => holder.circuit == entry.circuit)
   }
 }
 
@@ -120,24 +124,26 @@ spec fn no_circuit_is_listed_twice(entries: [Disagreement]) -> Bool {
   }
 }
 
-spec fn lists_every_clash(clashes: [Clash], ends: [End]) -> Bool {
-  every end in ends {
-    is_alone(ends, end.circuit, slot_of(end))
-      or any clash in clashes { is_at(end, clash.place) and clash.ends.has(end) }
+spec fn lists_every_clash(clashes: [Clash], holders: [Holder]) -> Bool {
+  every holder in holders {
+    is_alone(holders, holder.circuit, slot_of(holder))
+      or any clash in clashes { is_at(holder, clash.place) and clash.holders.has(holder) }
   }
 }
 
-spec fn lists_only_clashes(clashes: [Clash], ends: [End]) -> Bool {
+spec fn lists_only_clashes(clashes: [Clash], holders: [Holder]) -> Bool {
   every clash in clashes {
-    any end in ends {
-      is_at(end, clash.place) and not is_alone(ends, end.circuit, slot_of(end))
+    any holder in holders {
+      is_at(holder, clash.place) and not is_alone(holders, holder.circuit, slot_of(holder))
     }
   }
 }
 
-// Each entry has just the ends that name its slot, in the order they were read.
-spec fn explains_clashes(clashes: [Clash], ends: [End]) -> Bool {
-  every clash in clashes { clash.ends == ends.filter(end => is_at(end, clash.place)) }
+// Each entry has just the holders of its slot, in the order they were read.
+spec fn explains_clashes(clashes: [Clash], holders: [Holder]) -> Bool {
+  every clash in clashes {
+    clash.holders == holders.filter(holder => is_at(holder, clash.place))
+  }
 }
 
 spec fn no_slot_is_listed_twice(clashes: [Clash]) -> Bool {
@@ -148,51 +154,53 @@ spec fn no_slot_is_listed_twice(clashes: [Clash]) -> Bool {
   }
 }
 
-fn slot_of(end: End) -> Slot {
-  claim every slot: Slot { is_in(end, slot) == (slot == result) }
+fn slot_of(holder: Holder) -> Slot {
+  claim every slot: Slot { is_in(holder, slot) == (slot == result) }
 
-  match end.position {
+  match holder.position {
     :sdh(address) => address.slot()
     :sonet(slot) => slot
   }
 }
 
-fn place_of(end: End) -> Place {
-  claim every place: Place { is_at(end, place) == (place == result) }
+fn place_of(holder: Holder) -> Place {
+  claim every place: Place { is_at(holder, place) == (place == result) }
 
-  Place { gateway: end.circuit.gateway, slot: slot_of(end) }
+  Place { gateway: holder.circuit.gateway, slot: slot_of(holder) }
 }
 
 // Takes the ends of one circuit. An end that's repeated, as by two exports, makes no difference.
-fn difference_of(ends: [End]) -> Difference? {
+fn difference_of(ends: [Holder]) -> Difference? {
   if not ends.any(end => end.position is :sdh(_)) { return :no_sdh_end }
   if not ends.any(end => end.position is :sonet(_)) { return :no_sonet_end }
   if ends.any(end => slot_of(end) != slot_of(ends[0])) { return :different_slots }
   none
 }
 
-// Takes the ends that name one place.
-fn is_clash(ends: [End]) -> Bool { ends.any(end => end.circuit != ends[0].circuit) }
+// Takes the holders of one place.
+fn is_clash(holders: [Holder]) -> Bool {
+  holders.any(holder => holder.circuit != holders[0].circuit)
+}
 
-fn disagreements_in(ends: [End]) -> List<Disagreement> {
-  claim lists_every_disagreement(result, ends) and lists_only_disagreements(result, ends)
-  claim explains_disagreements(result, ends) and no_circuit_is_listed_twice(result)
+fn disagreements_in(holders: [Holder]) -> List<Disagreement> {
+  claim lists_every_disagreement(result, holders) and lists_only_disagreements(result, holders)
+  claim explains_disagreements(result, holders) and no_circuit_is_listed_twice(result)
 
   var disagreements = List<Disagreement>()
-  by_circuit = ends.group_by(end => end.circuit)
+  by_circuit = holders.group_by(holder => holder.circuit)
   for circuit, own in by_circuit {
-    invariant lists_only_disagreements(disagreements, ends)
-    invariant explains_disagreements(disagreements, ends)
+    invariant lists_only_disagreements(disagreements, holders)
+    invariant explains_disagreements(disagreements, holders)
     invariant no_circuit_is_listed_twice(disagreements)
     invariant every entry in disagreements { not _rest.has(entry.circuit) }
-    invariant every end in ends {
-      _rest.has(end.circuit)
-        or agrees(ends, end.circuit, slot_of(end))
-        or any entry in disagreements { entry.circuit == end.circuit and entry.ends.has(end) }
+    invariant every holder in holders {
+      _rest.has(holder.circuit)
+        or agrees(holders, holder.circuit, slot_of(holder))
+        or any entry in disagreements { entry.circuit == holder.circuit and entry.ends.has(holder) }
     }
 
     if difference_of(own) is some(difference) {
-      prove is_true_of(difference, circuit, ends)
+      prove is_true_of(difference, circuit, holders)
       disagreements.push(Disagreement { circuit, difference, ends: own })
     }
   }
@@ -200,52 +208,52 @@ fn disagreements_in(ends: [End]) -> List<Disagreement> {
   disagreements
 }
 
-fn clashes_in(ends: [End]) -> List<Clash> {
-  claim lists_every_clash(result, ends) and lists_only_clashes(result, ends)
-  claim explains_clashes(result, ends) and no_slot_is_listed_twice(result)
+fn clashes_in(holders: [Holder]) -> List<Clash> {
+  claim lists_every_clash(result, holders) and lists_only_clashes(result, holders)
+  claim explains_clashes(result, holders) and no_slot_is_listed_twice(result)
 
   var clashes = List<Clash>()
-  by_place = ends.group_by(end => place_of(end))
+  by_place = holders.group_by(holder => place_of(holder))
   for place, rivals in by_place {
-    invariant lists_only_clashes(clashes, ends)
-    invariant explains_clashes(clashes, ends)
+    invariant lists_only_clashes(clashes, holders)
+    invariant explains_clashes(clashes, holders)
     invariant no_slot_is_listed_twice(clashes)
     invariant every clash in clashes { not _rest.has(clash.place) }
-    invariant every end in ends {
-      _rest.has(place_of(end))
-        or is_alone(ends, end.circuit, slot_of(end))
-        or any clash in clashes { is_at(end, clash.place) and clash.ends.has(end) }
+    invariant every holder in holders {
+      _rest.has(place_of(holder))
+        or is_alone(holders, holder.circuit, slot_of(holder))
+        or any clash in clashes { is_at(holder, clash.place) and clash.holders.has(holder) }
     }
 
-    if is_clash(rivals) { clashes.push(Clash { place, ends: rivals }) }
+    if is_clash(rivals) { clashes.push(Clash { place, holders: rivals }) }
   }
 
   clashes
 }
 
-fn cross_connects_in(ends: [End]) -> List<CrossConnect> {
+fn cross_connects_in(holders: [Holder]) -> List<CrossConnect> {
   claim no_slot_is_shared(result)
-  claim places_only_sound_circuits(result, ends) and places_every_sound_circuit(result, ends)
+  claim places_only_sound_circuits(result, holders) and places_every_sound_circuit(result, holders)
 
   var rows = List<CrossConnect>()
-  by_place = ends.group_by(end => place_of(end))
-  by_circuit = ends.group_by(end => end.circuit)
+  by_place = holders.group_by(holder => place_of(holder))
+  by_circuit = holders.group_by(holder => holder.circuit)
   for circuit, own in by_circuit {
     invariant no_slot_is_shared(rows)
     invariant every row in rows { not _rest.has(row.circuit) }
-    invariant places_only_sound_circuits(rows, ends)
-    invariant every end in ends {
-      if not _rest.has(end.circuit)
-          and agrees(ends, end.circuit, slot_of(end))
-          and is_alone(ends, end.circuit, slot_of(end)) {
-        rows.has(CrossConnect { circuit: end.circuit, slot: slot_of(end) })
+    invariant places_only_sound_circuits(rows, holders)
+    invariant every holder in holders {
+      if not _rest.has(holder.circuit)
+          and agrees(holders, holder.circuit, slot_of(holder))
+          and is_alone(holders, holder.circuit, slot_of(holder)) {
+        rows.has(CrossConnect { circuit: holder.circuit, slot: slot_of(holder) })
       }
     }
 
     if difference_of(own) is none and not is_clash(by_place[place_of(own[0])]) {
       // These steps make the proof several times quicker.
-      prove agrees(ends, circuit, slot_of(own[0]))
-      prove is_alone(ends, circuit, slot_of(own[0]))
+      prove agrees(holders, circuit, slot_of(own[0]))
+      prove is_alone(holders, circuit, slot_of(own[0]))
       rows.push(CrossConnect { circuit, slot: slot_of(own[0]) })
     }
   }
@@ -253,27 +261,27 @@ fn cross_connects_in(ends: [End]) -> List<CrossConnect> {
   rows
 }
 
-pub fn Sheet.of(ends: [End]) -> Sheet {
-  claim places_only_sound_circuits(result.cross_connects, ends)
-  claim places_every_sound_circuit(result.cross_connects, ends)
+pub fn Sheet.of(holders: [Holder]) -> Sheet {
+  claim places_only_sound_circuits(result.cross_connects, holders)
+  claim places_every_sound_circuit(result.cross_connects, holders)
 
-  claim lists_every_disagreement(result.disagreements, ends)
-  claim lists_only_disagreements(result.disagreements, ends)
-  claim explains_disagreements(result.disagreements, ends)
+  claim lists_every_disagreement(result.disagreements, holders)
+  claim lists_only_disagreements(result.disagreements, holders)
+  claim explains_disagreements(result.disagreements, holders)
   claim no_circuit_is_listed_twice(result.disagreements)
 
-  claim lists_every_clash(result.clashes, ends)
-  claim lists_only_clashes(result.clashes, ends)
-  claim explains_clashes(result.clashes, ends)
+  claim lists_every_clash(result.clashes, holders)
+  claim lists_only_clashes(result.clashes, holders)
+  claim explains_clashes(result.clashes, holders)
   claim no_slot_is_listed_twice(result.clashes)
 
-  claim (result.disagreements.is_empty() and result.clashes.is_empty()) == is_all_sound(ends)
+  claim (result.disagreements.is_empty() and result.clashes.is_empty()) == is_all_sound(holders)
 
   // Whatever the rules above say, no circuit is lost without a word.
-  claim every end in ends {
-    (any row in result.cross_connects { row.circuit == end.circuit and is_in(end, row.slot) })
-      or (any entry in result.disagreements { entry.ends.has(end) })
-      or any clash in result.clashes { clash.ends.has(end) }
+  claim every holder in holders {
+    (any row in result.cross_connects { row.circuit == holder.circuit and is_in(holder, row.slot) })
+      or (any entry in result.disagreements { entry.ends.has(holder) })
+      or any clash in result.clashes { clash.holders.has(holder) }
   }
 
   // Nor is an engineer told to connect a circuit twice, or over a slot that's in dispute.
@@ -290,8 +298,8 @@ pub fn Sheet.of(ends: [End]) -> Sheet {
   }
 
   Sheet {
-    cross_connects: cross_connects_in(ends),
-    disagreements: disagreements_in(ends),
-    clashes: clashes_in(ends),
+    cross_connects: cross_connects_in(holders),
+    disagreements: disagreements_in(holders),
+    clashes: clashes_in(holders),
   }
 }

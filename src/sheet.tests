@@ -1,19 +1,19 @@
 import ./records { Position, Source }
 import ./slots { Address, K, Sts1 }
 
-fn end(gateway: Str, name: Str, position: Position) -> End {
-  End { circuit: Circuit { gateway, name }, position, source: Source { file: "a.csv", line: 1 } }
+fn end(gateway: Str, name: Str, position: Position) -> Holder {
+  Holder { circuit: Circuit { gateway, name }, position, source: Source { file: "a.csv", line: 1 } }
 }
 
-fn sdh(name: Str, k: K, gateway: Str = "GW") -> End {
+fn sdh(name: Str, k: K, gateway: Str = "GW") -> Holder {
   end(gateway, name, :sdh(Address { vc4: 1, k, l: 5, m: 2 }))
 }
 
-fn sonet(name: Str, sts1: Sts1, gateway: Str = "GW") -> End {
+fn sonet(name: Str, sts1: Sts1, gateway: Str = "GW") -> Holder {
   end(gateway, name, :sonet(Slot { sts1, group: 5, vt2: 2 }))
 }
 
-fn summary(ends: [End]) -> Text {
+fn summary(ends: [Holder]) -> Text {
   sheet = Sheet.of(ends)
   parts = sheet.cross_connects.map(row => "{row.circuit.name} in {row.slot.sts1}")
     + sheet.disagreements.map(entry => "{entry.circuit.name} {entry.difference.name}")
@@ -43,7 +43,7 @@ test "an entry has its own ends, and no others" {
   sheet = Sheet.of([sonet("a", 2), sdh("b", 2), sdh("a", 2, "far"), sdh("a", 1)])
   expect sheet.disagreements.map(entry => entry.ends)
     == [[sonet("a", 2), sdh("a", 1)], [sdh("b", 2)], [sdh("a", 2, "far")]]
-  expect sheet.clashes.map(clash => clash.ends) == [[sonet("a", 2), sdh("b", 2)]]
+  expect sheet.clashes.map(clash => clash.holders) == [[sonet("a", 2), sdh("b", 2)]]
 }
 
 test "neither of two circuits gets a slot that both name" {
@@ -67,7 +67,7 @@ type Gateway = near | far
 type Name = a | b | c
 data Mention { gateway: Gateway, name: Name, is_sdh: Bool, k: K }
 
-fn Mention.end(self) -> End {
+fn Mention.end(self) -> Holder {
   if @is_sdh { sdh(@name.name, @k, @gateway.name) } else { sonet(@name.name, @k, @gateway.name) }
 }
 
