@@ -1,0 +1,172 @@
+#!/usr/bin/env python3
+"""Runs the built program on the owner's examples, and compares all that it prints."""
+import os
+import pathlib
+import subprocess
+
+
+def check(folder, exports, code, out="", err=""):
+    os.mkdir(folder)
+    for name, text in exports.items():
+        pathlib.Path(folder, name).write_bytes(text.encode())
+    run = subprocess.run([os.environ["PROGRAM"], folder], capture_output=True, timeout=60)
+    assert run.stdout.decode() == out, f"{folder}: printed\n{run.stdout.decode()}"
+    assert (run.returncode, run.stderr.decode()) == (code, err), f"{folder}: {run}"
+
+
+# A record that's rejected only for its circuit's name holds its slot.
+exports = {
+    "sdh.csv": (
+        "SDH,NYC-1,A,1,1-1-1\n"
+        "SDH,NYC-1,,1,1-1-1\n"
+        "SDH,NYC-1,B,1,1-1-2\n"
+    ),
+    "sonet.csv": (
+        "SONET,NYC-1,A,1,1,1\n"
+        "SONET,NYC-1,B,1,1,2\n"
+    ),
+}
+check("unnamed", exports, 1, """\
+Cross-connects: 1
+
+NYC-1: VC-4 1 = STS-3c 1 (STS-1 1 to 3)
+  K-L-M  STS-1  VT group  VT2  Circuit
+  1-1-2      1         1    2  B
+
+Circuits whose ends disagree: 0
+
+Slots named by more than one circuit: 1
+
+NYC-1: STS-3c 1 STS-1 1 VT group 1 VT2 1
+  A: SDH has VC-4 1 TU-12 1-1-1 = STS-3c 1 STS-1 1 VT group 1 VT2 1 (sdh.csv:1)
+  (unnamed, rejected): SDH has VC-4 1 TU-12 1-1-1 = STS-3c 1 STS-1 1 VT group 1 VT2 1 (sdh.csv:2)
+  A: SONET has STS-3c 1 STS-1 1 VT group 1 VT2 1 = VC-4 1 TU-12 1-1-1 (sonet.csv:1)
+
+Rejected records: 1
+
+sdh.csv:2: the gateway and the circuit must each have a name in printable UTF-8
+  SDH,NYC-1,,1,1-1-1
+""")
+
+# It's listed among the others in order of file and line, and it's no circuit's end.
+exports = {
+    "a.csv": (
+        "SONET,NYC-1,X\x1b1,5,4,3\n"
+        "SONET,NYC-1, ,768,7,3\n"
+    ),
+    "b.csv": (
+        "SDH,NYC-1,A,2,2-4-3\n"
+        "SDH,NYC-1,,2,2-4-3\n"
+        "SDH,NYC-1,B,2,2-4-3\n"
+        "SDH,NYC-1,C,256,3-7-3\n"
+    ),
+    "c.csv": (
+        "SONET,NYC-1,A,5,4,3\n"
+        "SONET,NYC-1,B,5,4,3\n"
+    ),
+}
+check("crowded", exports, 1, """\
+Cross-connects: 0
+
+Circuits whose ends disagree: 1
+
+NYC-1: C: it has no SONET end
+  SDH has VC-4 256 TU-12 3-7-3 = STS-3c 256 STS-1 768 VT group 7 VT2 3 (b.csv:4)
+
+Slots named by more than one circuit: 2
+
+NYC-1: STS-3c 2 STS-1 5 VT group 4 VT2 3
+  (unnamed, rejected): SONET has STS-3c 2 STS-1 5 VT group 4 VT2 3 = VC-4 2 TU-12 2-4-3 (a.csv:1)
+  A: SDH has VC-4 2 TU-12 2-4-3 = STS-3c 2 STS-1 5 VT group 4 VT2 3 (b.csv:1)
+  (unnamed, rejected): SDH has VC-4 2 TU-12 2-4-3 = STS-3c 2 STS-1 5 VT group 4 VT2 3 (b.csv:2)
+  B: SDH has VC-4 2 TU-12 2-4-3 = STS-3c 2 STS-1 5 VT group 4 VT2 3 (b.csv:3)
+  A: SONET has STS-3c 2 STS-1 5 VT group 4 VT2 3 = VC-4 2 TU-12 2-4-3 (c.csv:1)
+  B: SONET has STS-3c 2 STS-1 5 VT group 4 VT2 3 = VC-4 2 TU-12 2-4-3 (c.csv:2)
+
+NYC-1: STS-3c 256 STS-1 768 VT group 7 VT2 3
+  (unnamed, rejected): SONET has STS-3c 256 STS-1 768 VT group 7 VT2 3 = VC-4 256 TU-12 3-7-3 (a.csv:2)
+  C: SDH has VC-4 256 TU-12 3-7-3 = STS-3c 256 STS-1 768 VT group 7 VT2 3 (b.csv:4)
+
+Rejected records: 3
+
+a.csv:1: the gateway and the circuit must each have a name in printable UTF-8
+  SONET,NYC-1,X\ufffd1,5,4,3
+
+a.csv:2: the gateway and the circuit must each have a name in printable UTF-8
+  SONET,NYC-1, ,768,7,3
+
+b.csv:2: the gateway and the circuit must each have a name in printable UTF-8
+  SDH,NYC-1,,2,2-4-3
+""")
+
+# A slot that only rejected records name isn't shared.
+exports = {
+    "sdh.csv": (
+        "SDH,NYC-1,A,1,1-1-1\n"
+        "SDH,BOS-1,,1,1-1-1\n"
+        "SDH,NYC-1,,1,2-1-1\n"
+    ),
+    "sonet.csv": (
+        "SONET,NYC-1,A,1,1,1\n"
+        "SONET,NYC-1,X\x1b,2,1,1\n"
+    ),
+}
+check("only_rejected", exports, 1, """\
+Cross-connects: 1
+
+NYC-1: VC-4 1 = STS-3c 1 (STS-1 1 to 3)
+  K-L-M  STS-1  VT group  VT2  Circuit
+  1-1-1      1         1    1  A
+
+Circuits whose ends disagree: 0
+
+Slots named by more than one circuit: 0
+
+Rejected records: 3
+
+sdh.csv:2: the gateway and the circuit must each have a name in printable UTF-8
+  SDH,BOS-1,,1,1-1-1
+
+sdh.csv:3: the gateway and the circuit must each have a name in printable UTF-8
+  SDH,NYC-1,,1,2-1-1
+
+sonet.csv:2: the gateway and the circuit must each have a name in printable UTF-8
+  SONET,NYC-1,X\ufffd,2,1,1
+""")
+
+# A wrong form, a number out of range or a bad gateway name holds nothing.
+exports = {
+    "sdh.csv": (
+        "SDH,NYC-1,A,2,1-1-1\n"
+        "SDH,NYC-1,,1,4-1-1\n"
+        'SDH,NYC-1,"LON, NYC",2,1-1-1\n'
+        "SDH,,B,2,1-1-1\n"
+        "SDH,NYC-1\u00a0,,2,1-1-1\n"
+    ),
+    "sonet.csv": "SONET,NYC-1,A,4,1,1\n",
+}
+check("guesses", exports, 1, """\
+Cross-connects: 1
+
+NYC-1: VC-4 2 = STS-3c 2 (STS-1 4 to 6)
+  K-L-M  STS-1  VT group  VT2  Circuit
+  1-1-1      4         1    1  A
+
+Circuits whose ends disagree: 0
+
+Slots named by more than one circuit: 0
+
+Rejected records: 4
+
+sdh.csv:2: K must be from 1 to 3
+  SDH,NYC-1,,1,4-1-1
+
+sdh.csv:3: expected SDH,gateway,circuit,VC-4,K-L-M
+  SDH,NYC-1,"LON, NYC",2,1-1-1
+
+sdh.csv:4: the gateway and the circuit must each have a name in printable UTF-8
+  SDH,,B,2,1-1-1
+
+sdh.csv:5: the gateway and the circuit must each have a name in printable UTF-8
+  SDH,NYC-1\u00a0,,2,1-1-1
+""")
