@@ -5,10 +5,10 @@ import cli
 import grants
 import io
 import system
-import ./exports { Exports, Reader }
+import ./exports { Exports, Reader, Record }
 import ./records { Holder, Records, Rejection, is_holder_of, is_rejection_of }
 import ./report
-import ./sheet { Sheet }
+import ./sheet { CrossConnect, Sheet }
 
 // Maps the circuits in a folder of SDH and SONET slot exports, and lists those that disagree.
 data Options {
@@ -111,6 +111,24 @@ spec fn is_all_placed(read: Records) -> Bool {
   read.rejections.is_empty() and sheet.is_all_sound(read.holders)
 }
 
+// The record, as it was written, has this row's gateway and either network's numbers for its slot.
+spec fn names_slot_of(record: Record, row: CrossConnect) -> Bool {
+  slot = row.slot
+  address = slot.address()
+  record.gateway == row.circuit.gateway.bytes
+    and (record.numbers == :sdh(address.vc4, address.k, address.l, address.m)
+      or record.numbers == :sonet(slot.sts1, slot.group, slot.vt2))
+}
+
+// Every record that names the row's slot is its own circuit's, be it accepted or rejected.
+spec fn is_uncontested(row: CrossConnect) -> Bool {
+  every Exports.next(_) returned answer {
+    if answer is some(line) and line.content is :record(record) and names_slot_of(record, row) {
+      record.circuit == row.circuit.name.bytes
+    }
+  }
+}
+
 fn main() -> u8 {
   // The only sheet that's printed is the one for all of the exports.
   claim never uses Stdout except [io.write_stdout, cli.read, cli.report]
@@ -118,6 +136,13 @@ fn main() -> u8 {
   claim before io.write_stdout(printed) {
     any read_exports(_) returned read {
       printed == report.text_of(Sheet.of(read.holders), read.rejections).bytes
+    }
+  }
+
+  // An engineer is never sent to a slot that may carry another circuit.
+  claim before io.write_stdout(_) {
+    every read_exports(_) returned read {
+      every row in Sheet.of(read.holders).cross_connects { is_uncontested(row) }
     }
   }
 

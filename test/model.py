@@ -45,9 +45,14 @@ NETWORKS = {
 
 End = collections.namedtuple("End", "network gateway circuit index source")
 
+# This stands where a circuit's name would. No circuit can be called that, since it has a comma.
+UNNAMED = "(unnamed, rejected)"
+
 
 class Rejected(Exception):
-    pass
+    def __init__(self, reason, holds=None):
+        super().__init__(reason)
+        self.holds = holds
 
 
 def parse(line, source):
@@ -69,14 +74,17 @@ def parse(line, source):
     for number, (label, highest) in zip(numbers, network.limits):
         if number not in upto(highest):
             raise Rejected(f"{label} must be from 1 to {highest}")
+
+    end = End(tag, gateway, circuit, network.indexes[numbers], source)
     if not gateway or not circuit or UNSAFE.search(gateway + circuit):
-        raise Rejected("the gateway and the circuit must each have a name in printable UTF-8")
-    return End(tag, gateway, circuit, network.indexes[numbers], source)
+        holds = end._replace(circuit=UNNAMED) if gateway and not UNSAFE.search(gateway) else None
+        raise Rejected("the gateway and the circuit must each have a name in printable UTF-8", holds)
+    return end
 
 
 def read(exports):
-    """Returns the accepted ends, and the text of each rejection."""
-    ends, rejections = [], []
+    """Returns the records that hold a slot, and the text of each rejection."""
+    holders, rejections = [], []
     for name, export in sorted(exports.items()):
         file = UNSAFE.sub("\ufffd", name.decode(errors="surrogateescape"))
         for number, line in enumerate(export.removeprefix(BYTE_ORDER_MARK).splitlines(), 1):
@@ -84,11 +92,13 @@ def read(exports):
             if line[:1] in (b"", b"#"):
                 continue
             try:
-                ends.append(parse(line, f"{file}:{number}"))
+                holders.append(parse(line, f"{file}:{number}"))
             except Rejected as reason:
                 shown = UNSAFE.sub("\ufffd", line.decode(errors="replace"))
                 rejections.append(f"\n{file}:{number}: {reason}\n  {shown}\n")
-    return ends, rejections
+                if reason.holds:
+                    holders.append(reason.holds)
+    return holders, rejections
 
 
 def sonet_words(index):
@@ -110,11 +120,12 @@ def difference_of(ends):
 
 def lists_of(exports):
     """Returns each list's title, with the text of its entries."""
-    ends, rejections = read(exports)
+    holders, rejections = read(exports)
     by_circuit, by_place = collections.defaultdict(list), collections.defaultdict(list)
-    for end in ends:
-        by_circuit[end.gateway, end.circuit].append(end)
-        by_place[end.gateway, end.index].append(end)
+    for holder in holders:
+        by_place[holder.gateway, holder.index].append(holder)
+        if holder.circuit != UNNAMED:
+            by_circuit[holder.gateway, holder.circuit].append(holder)
 
     disagreements = []
     for (gateway, circuit), own in sorted(by_circuit.items()):
@@ -128,7 +139,7 @@ def lists_of(exports):
         if others:
             lines = "".join(f"  {end.circuit}: {end_words(end)}\n" for end in here)
             clashes.append(f"\n{gateway}: {sonet_words(index)}\n{lines}")
-        elif not difference_of(by_circuit[gateway, circuit]):
+        elif circuit != UNNAMED and not difference_of(by_circuit[gateway, circuit]):
             vc4, *klm = ADDRESSES[index]
             row = "  %d-%d-%d%7d%10d%5d  %s\n" % (*klm, *SLOTS[index], circuit)
             if (gateway, vc4) not in headed:
@@ -167,7 +178,7 @@ def check(title, exports):
 
 
 def both_ends(gateway, circuit, index):
-    names = f"{gateway},{circuit}".encode()
+    names = f"{gateway},{circuit}".encode(errors="surrogateescape")
     return [
         b"SDH,%s,%d,%d-%d-%d" % (names, *ADDRESSES[index]),
         b"SONET,%s,%d,%d,%d" % (names, *SLOTS[index]),
@@ -221,6 +232,18 @@ for seed in range(200):
     reached.add((disagreements > 0, clashes > 0))
 assert len(reached) == 4, "each list should be empty and not, with the other empty and not"
 
+# Records with every kind of bad name, and others that are damaged, meet good ones in a few slots.
+BAD_NAMES = ["", " ", "z\udcfcrich", "a\x1b", "a\0", "a\x7f", "\u202ea", "a,b"]
+for seed in range(200):
+    rng = random.Random(seed)
+    lines = [b"# A comment"]
+    for _ in range(rng.randrange(12)):
+        gateway = rng.choice(rng.choice([GATEWAYS, ["GW"], ["GW"], BAD_NAMES]))
+        circuit = rng.choice(rng.choice([CIRCUITS, BAD_NAMES]))
+        pair = both_ends(gateway, circuit, rng.choice([0, 62, len(SLOTS) - 1]))
+        lines += rng.choice([pair, pair, pair[:1], pair[1:], [damage(rng, rng.choice(pair))]])
+    check(f"misnamed{seed}", scatter(rng, lines))
+
 every_slot = itertools.product(range(8), range(len(SLOTS)))
 full = [line for n, index in every_slot for line in both_ends(f"GW{n}", f"circuit {index}", index)]
 assert check("full", scatter(random.Random(0), full)) == [8 * 256 * 63, 0, 0, 0]
@@ -228,5 +251,6 @@ assert check("full", scatter(random.Random(0), full)) == [8 * 256 * 63, 0, 0, 0]
 # These would be slow if any step compared every pair.
 one_slot = [line for n in range(100_000) for line in both_ends("GW", f"circuit {n}", 0)]
 check("one_slot", {b"all.csv": b"\n".join(one_slot)})
+check("unnamed", {b"all.csv": b"\n".join(both_ends("GW", "", 0) * 100_000 + one_slot[:2])})
 check("one_circuit", {b"all.csv": b"\n".join(both_ends("GW", "a", 0) * 100_000)})
 check("long_line", {b"all.csv": b"SDH,GW," + b"a" * 10_000_000 + b",1,1-1-1\n" + b"," * 10_000_000})
