@@ -6,7 +6,6 @@
 - **How many VC-4s can there be?** SPEC.md gives no range. Here it's 1 to 256, and STS-1s are 1 to 768, as on the largest standard line (STM-256, OC-768). A gateway's name stands for one line, so a site with several lines gives each a name.
 - **Does a circuit with only one end belong on the sheet?** Here it doesn't. It's listed as disagreeing, with the slot that its one end maps to.
 - **Who gets a slot that two circuits name?** Here nobody does, even if one of them has two ends that agree, since the other may be carrying traffic there.
-- **Should a rejected record whose slot is plain to see still hold that slot?** Here it doesn't. If a circuit's records have a Latin-1 name or a comma too many, they're listed as rejected, and another circuit can be placed in their slot. The alternative is to list that slot as shared.
 - **Should names that look alike match?** Here they don't. A gateway's name with a zero-width or no-break space in it, or with its accents encoded another way, is another gateway. So the sheet can seem to show one slot twice, with nothing listed. A name can also be such a space alone. The alternatives are to allow only ASCII names, or to take the gateways from a list.
 - **How can a finished export be told from a half-written one?** Here it can't, unless it changes while it's being read. One that's empty or stops after a whole record is taken as complete, so it can hide a shared slot, with nothing listed. Element managers should write a hidden file and rename it. The alternative is to require a last line that marks the end.
 - **Should any drop during a run stop it?** Here it doesn't, and each export is taken as it is when its turn comes. So a circuit that moves from one export to another during a run can be missed, with nothing listed. The alternative is to print no sheet if the folder changed at all, which in a busy folder could be every time.
@@ -15,8 +14,8 @@
 ## Rules that must always hold
 1. Each of a VC-4's 63 tributaries has a SONET slot to itself, inside that VC-4's STS-3c.
 2. Mapping a slot back gives the same K-L-M.
-3. No two circuits are placed in the same slot.
-4. A record whose numbers are out of range is rejected and listed, never mapped.
+3. No two circuits are placed in the same slot. Nor is one placed in a slot that another circuit's record names, even one that was rejected only for its circuit's name.
+4. A record whose numbers are out of range is rejected and listed, never mapped, and never keeps a circuit off the sheet by holding a slot.
 5. A circuit is on the sheet only if its two ends agree, and one that's left off is listed with the reason.
 6. The C module reads exports only from the folder that I named, and changes nothing.
 
@@ -30,7 +29,7 @@
 - A name is printable UTF-8, isn't empty and has no comma. Control characters, line and paragraph separators, direction marks and U+10FE80 to U+10FEFF aren't printable. Quotes aren't special. A number is digits alone. A record that breaks these rules is rejected and listed.
 - Blanks around a field are ignored, and so is a byte-order mark at the start of an export. A record that follows one elsewhere, as where two exports were joined, is rejected. A line ends with LF, CR LF or CR.
 - A record with several faults is listed once, for the first that's found: its form, then its numbers from left to right, then its names.
-- A rejected record counts for nothing else, so its circuit may also be listed as having no end in that network.
-- The sheet and the shared slots are in order of gateway and slot, the disagreements of gateway and circuit, and the rejections of file and line. So are the ends under one entry. Names are ordered by their bytes.
+- A rejected record is no circuit's end, so its circuit may also be listed as having no end in that network.
+- The sheet and the shared slots are in order of gateway and slot, the disagreements of gateway and circuit, and the rejections of file and line. So are the records under one entry. Names are ordered by their bytes.
 - A circuit that one network lacks is listed for that, even if the other has it in two slots.
 - On the lists, anything in a rejected line or a file's name that isn't printable UTF-8 is shown as U+FFFD.

@@ -48,6 +48,8 @@ Write an export under a name that begins with a dot, and then rename it, since a
 
 The VC-4 is from 1 to 256, and the STS-1 from 1 to 768. K, M and the VT2 are from 1 to 3, and L and the VT group from 1 to 7. NOTES.md has the finer rules, and the open questions.
 
+A record that's rejected only for its circuit's name still holds its slot. If an accepted record names that slot too, nobody is placed there, and it's listed as shared, with `(unnamed, rejected)` for the missing name. A slot that only rejected records name isn't listed as shared. A record with a wrong form, a number out of range or a bad gateway name holds nothing, since its slot would be a guess. So a circuit can be placed in the slot that such a record meant.
+
 The C module that parses them is in legacy/, and src/exports.c connects it to the rest.
 
 ## What's proved
@@ -58,12 +60,14 @@ The proofs begin with the lines that the C module returns, whatever they hold, a
 
 **Records**
 - A record is accepted exactly when its numbers are in range and both its names are printable UTF-8 and not empty. It keeps its names, numbers, file and line.
-- Any other line is rejected and isn't mapped. Its rejection has its file, line and text, and a reason that's true of it, such as the first number that's out of range. If the C module couldn't parse the line, the reason is the one that the module gave.
+- Any other line is rejected, and is no circuit's end. Its rejection has its file, line and text, and a reason that's true of it, such as the first number that's out of range. If the C module couldn't parse the line, the reason is the one that the module gave.
+- A rejected record holds its slot exactly when all that's wrong is its circuit's name. So one whose numbers are out of range is never mapped, and keeps no circuit off the sheet by holding a slot.
 
 **The sheet**
 - No two rows have the same slot at the same gateway, and no circuit has two rows at one gateway.
-- Among the accepted records, a circuit is placed exactly when both networks have it in one slot and no other, and neither has another circuit there.
-- Every circuit whose ends disagree is listed once, with the right reason and exactly its own ends. Every slot that circuits share is listed once, with exactly the ends that name it. Nothing else is on those two lists.
+- No row is in a slot whose gateway and numbers are in a record with any other circuit name, whether that record was accepted or rejected.
+- A circuit is placed exactly when both networks' accepted records have it in one slot and no other, and no other circuit or rejected record holds that slot.
+- Every circuit whose ends disagree is listed once, with the right reason and exactly its own ends. Every slot that a circuit shares with another, or with a rejected record, is listed once, with exactly the records that hold it. Nothing else is on those two lists.
 - So every accepted record is on the sheet or on one of those lists, and no row is in a slot that's listed as shared.
 
 **The command**
@@ -78,7 +82,7 @@ The proofs don't rule out a crash, as when memory runs out.
 - The printed text: that it shows every entry, with the right words and numbers, in the right order, and with no control characters from the exports.
 - That the exports are read once each and in order, and that a wrong command line exits with 2.
 
-test/model.py compares every line that the built program prints, and its exit code, with a separate model. It tries folders of several exports that are damaged, that crowd circuits into a few slots, and that fill eight gateways.
+test/model.py compares every line that the built program prints, and its exit code, with a separate model. It tries folders of several exports that are damaged, that crowd circuits and badly named records into a few slots, and that fill eight gateways.
 
 ## What's checked at run time
 The C module runs in a sandbox, where it can read only the folder that you name and the system's own programs and libraries. It can't write files or use the network, and package.stet refuses a build that leaves the sandbox out. Each of its answers is checked against its type.

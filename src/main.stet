@@ -63,7 +63,7 @@ fn read_exports(folder: grants.Readable) -> Records {
     }
   }
 
-  // Every line is accepted or rejected, and no holder or rejection is made up.
+  // No line is left off the holders or the rejections if it belongs there, and none is made up.
   claim if succeeds {
     every Exports.next(_) returned answer {
       if answer is some(line) {

@@ -1,4 +1,5 @@
-// Checks each record that comes from the C module, and keeps it as a slot's holder or rejects it.
+// Checks each record that comes from the C module, and keeps it as a slot's holder, as a
+// rejection, or as both if all that's wrong is its circuit's name.
 import ./exports { Content, Fault, Line, Numbers }
 import ./slots { Address, K, L, M, Slot, Sts1, Vc4, Vt2, VtGroup }
 
@@ -10,8 +11,11 @@ pub type Position = sdh(Address) | sonet(Slot)
 
 pub data Source { file: Text, line: Int }
 
-// A record that names a slot at a gateway, which no other circuit may then be placed in.
-pub data Holder { circuit: Circuit, position: Position, source: Source }
+// A record that names a slot at a gateway, which no other circuit may then be placed in. It's
+// one of a circuit's ends, unless it was rejected for its circuit's name, and then it has no name.
+pub data Holder { gateway: Text, name: Text?, position: Position, source: Source }
+
+pub fn Holder.circuit(self) -> Circuit? { Circuit { gateway: @gateway, name: try @name } }
 
 pub type Reason = out_of_range(Field) | bad_name | unreadable(Fault)
 pub type Field = vc4 | k | l | m | sts1 | group | vt2
@@ -51,11 +55,13 @@ spec fn is_name(bytes: [u8]) -> Bool {
     and every char in text.chars.remaining() { is_printable(char) }
 }
 
+// Nothing is wrong with the line, except perhaps its circuit's name.
+spec fn holds_a_slot(content: Content) -> Bool {
+  content is :record(record) and is_in_range(record.numbers) and is_name(record.gateway)
+}
+
 spec fn is_acceptable(content: Content) -> Bool {
-  content is :record(record)
-    and is_in_range(record.numbers)
-    and is_name(record.gateway)
-    and is_name(record.circuit)
+  holds_a_slot(content) and content is :record(record) and is_name(record.circuit)
 }
 
 // The record has this field, and its number is outside that field's range.
@@ -88,11 +94,12 @@ spec fn is_reason_for(reason: Reason, content: Content) -> Bool {
 
 // The holder has the line's names and numbers, and says where it came from.
 pub spec fn is_holder_of(holder: Holder, file: Str, line: Line) -> Bool {
-  is_acceptable(line.content)
+  holds_a_slot(line.content)
     and line.content is :record(record)
     and numbers_of(holder.position) == record.numbers
-    and holder.circuit.gateway.bytes == record.gateway
-    and holder.circuit.name.bytes == record.circuit
+    and holder.gateway.bytes == record.gateway
+    and (holder.name is not none) == is_name(record.circuit)
+    and (if holder.name is some(name) { name.bytes == record.circuit })
     and holder.source.file == file
     and holder.source.line == line.number
 }
@@ -106,8 +113,9 @@ pub spec fn is_rejection_of(rejection: Rejection, file: Str, line: Line) -> Bool
 }
 
 pub spec fn Records.accounts_for(self, file: Str, line: Line) -> Bool {
-  (any holder in @holders { is_holder_of(holder, file, line) })
-    or any rejection in @rejections { is_rejection_of(rejection, file, line) }
+  is_held = any holder in @holders { is_holder_of(holder, file, line) }
+  is_listed = any rejection in @rejections { is_rejection_of(rejection, file, line) }
+  (is_held or not holds_a_slot(line.content)) and (is_listed or is_acceptable(line.content))
 }
 
 fn position_of(numbers: Numbers) -> Position {
@@ -145,36 +153,42 @@ fn holder_of(content: Content, source: Source) -> Holder {
     :record(record) => {
       position = position_of(record.numbers)
       gateway = name_of(record.gateway) else fail Reason.bad_name
-      name = name_of(record.circuit) else fail Reason.bad_name
-      Holder { circuit: Circuit { gateway, name }, position, source }
+      Holder { gateway, name: name_of(record.circuit), position, source }
     }
   }
 }
 
 pub fn Records.new() -> Records { Records { holders: [], rejections: [] } }
 
+fn Records.reject(edit self, reason: Reason, line: Line, source: Source) {
+  @rejections.push(Rejection { reason, text: line.text.utf8_lossy(), source })
+}
+
 pub fn Records.add(edit self, file: Str, line: Line) {
-  // A good record becomes a holder that has the same names and numbers.
-  claim if is_acceptable(line.content) {
-    @rejections == old @rejections
-      and @holders.last() is some(holder)
+  // A record whose slot is certain holds it, and no other line holds anything.
+  claim if holds_a_slot(line.content) {
+    @holders.last() is some(holder)
       and @holders == old @holders + [holder]
       and is_holder_of(holder, file, line)
+  } else {
+    @holders == old @holders
   }
 
-  // Any other line is listed with the right reason, and adds nothing to be mapped.
-  claim if not is_acceptable(line.content) {
-    @holders == old @holders
-      and @rejections.last() is some(rejection)
+  // Every line but a good record is listed, with the right reason.
+  claim if is_acceptable(line.content) {
+    @rejections == old @rejections
+  } else {
+    @rejections.last() is some(rejection)
       and @rejections == old @rejections + [rejection]
       and is_rejection_of(rejection, file, line)
   }
 
   source = Source { file, line: line.number }
   holder = holder_of(line.content, source) catch reason {
-    @rejections.push(Rejection { reason, text: line.text.utf8_lossy(), source })
+    @reject(reason, line, source)
     return
   }
 
+  if holder.name is none { @reject(:bad_name, line, source) }
   @holders.push(holder)
 }

@@ -10,11 +10,22 @@ fn record(numbers: Numbers, gateway: [u8] = "GW", circuit: [u8] = "a") -> Conten
   :record(Record { gateway, circuit, numbers })
 }
 
+fn is_listed(records: Records, reason: Reason) -> Bool {
+  source = Source { file: "a.csv", line: 7 }
+  records.rejections == [Rejection { reason, text: "the line", source }]
+}
+
 fn is_rejected(content: Content, reason: Reason) -> Bool {
   records = records_of(content)
+  is_listed(records, reason) and records.holders.is_empty()
+}
+
+fn is_rejected_but_holds_its_slot(circuit: [u8]) -> Bool {
+  records = records_of(record(:sdh(1, 1, 1, 1), circuit: circuit))
+  position = Position.sdh(Address { vc4: 1, k: 1, l: 1, m: 1 })
   source = Source { file: "a.csv", line: 7 }
-  records.holders.is_empty()
-    and records.rejections == [Rejection { reason, text: "the line", source }]
+  is_listed(records, :bad_name)
+    and records.holders == [Holder { gateway: "GW", name: none, position, source }]
 }
 
 test "a record in range becomes an end" {
@@ -22,7 +33,8 @@ test "a record in range becomes an end" {
   expect records.rejections.is_empty()
   expect records.holders == [
     Holder {
-      circuit: Circuit { gateway: "Zürich", name: "ZRH-NYC 1" },
+      gateway: "Zürich",
+      name: "ZRH-NYC 1",
       position: :sdh(Address { vc4: 256, k: 3, l: 7, m: 3 }),
       source: Source { file: "a.csv", line: 7 },
     },
@@ -57,19 +69,19 @@ test "a record with several faults is rejected once, for the first" {
 test "a name that's empty or unsafe to print is rejected" {
   name = each(concat([""]), concat(["a\x1b[2J"]), concat(["a\0b"]), concat(["caf", [0xe9]]))
   expect is_rejected(record(:sdh(1, 1, 1, 1), gateway: name), :bad_name)
-  expect is_rejected(record(:sdh(1, 1, 1, 1), circuit: name), :bad_name)
+  expect is_rejected_but_holds_its_slot(name)
 }
 
 test "a name may have any character that's printable" {
   name = each("~", "a b", "#1", `"a"`, "\u{a1}", "東京", "القاهرة", "\u{1f4de}")
   records = records_of(record(:sdh(1, 1, 1, 1), name, name))
-  expect records.holders.map(end => end.circuit) == [Circuit { gateway: name, name }]
+  expect records.holders.filter_map(end => end.circuit()) == [Circuit { gateway: name, name }]
 }
 
 test "a name that could break a row or turn it around is rejected" {
   name = each("a\tb", "a\x7f", "a\u{85}b", "a\u{9b}2J", "a\u{2028}b", "a\u{202e}b", "\u{2067}a")
   expect is_rejected(record(:sdh(1, 1, 1, 1), gateway: name), :bad_name)
-  expect is_rejected(record(:sdh(1, 1, 1, 1), circuit: name), :bad_name)
+  expect is_rejected_but_holds_its_slot(name)
 }
 
 test "a line that the C module couldn't parse is rejected" {

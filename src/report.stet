@@ -97,7 +97,8 @@ fn add_clashes(edit out: Text, clashes: [Clash]) {
   for clash in clashes.sorted_by(each => (each.place.gateway[..], slot_order(each.place.slot))) {
     out.add("\n{clash.place.gateway}: {describe_slot(clash.place.slot)}\n")
     for holder in clash.holders {
-      out.add("  {holder.circuit.name}: {describe_holder(holder)}\n")
+      name = holder.name else "(unnamed, rejected)"
+      out.add("  {name}: {describe_holder(holder)}\n")
     }
   }
 }

@@ -1,7 +1,7 @@
-import ./records { Circuit, Position }
+import ./records { Position }
 
 fn end(gateway: Str, name: Str, position: Position) -> Holder {
-  Holder { circuit: Circuit { gateway, name }, position, source: Source { file: "a.csv", line: 4 } }
+  Holder { gateway, name, position, source: Source { file: "a.csv", line: 4 } }
 }
 
 fn both_ends(gateway: Str, name: Str, address: Address) -> List<Holder> {

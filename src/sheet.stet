@@ -10,7 +10,7 @@ pub data CrossConnect { circuit: Circuit, slot: Slot }
 pub type Difference = no_sdh_end | no_sonet_end | different_slots
 pub data Disagreement { circuit: Circuit, difference: Difference, ends: List<Holder> }
 
-// A slot that's named by more than one circuit.
+// A slot that's named by more than one circuit, or by a circuit and a holder that has no name.
 pub data Clash { place: Place, holders: List<Holder> }
 
 pub type Sheet {
@@ -38,31 +38,30 @@ spec fn is_in(holder: Holder, slot: Slot) -> Bool {
 
 // Both networks have the circuit in this slot, and neither has it in another.
 spec fn agrees(holders: [Holder], circuit: Circuit, slot: Slot) -> Bool {
-  (any holder in holders { holder.circuit == circuit and holder.position is :sdh(_) })
-    and (any holder in holders { holder.circuit == circuit and holder.position is :sonet(_) })
+  (any holder in holders { holder.circuit() == circuit and holder.position is :sdh(_) })
+    and (any holder in holders { holder.circuit() == circuit and holder.position is :sonet(_) })
     and every holder in holders {
-      if holder.circuit == circuit { is_in(holder, slot) }
+      if holder.circuit() == circuit { is_in(holder, slot) }
     }
 }
 
-// Neither network has any other circuit in this slot at the circuit's gateway.
+// At the circuit's gateway, nothing holds this slot but the circuit's own ends.
 spec fn is_alone(holders: [Holder], circuit: Circuit, slot: Slot) -> Bool {
   every holder in holders {
-    if holder.circuit.gateway == circuit.gateway and is_in(holder, slot) {
-      holder.circuit == circuit
-    }
+    if holder.gateway == circuit.gateway and is_in(holder, slot) { holder.circuit() == circuit }
   }
 }
 
 pub spec fn is_all_sound(holders: [Holder]) -> Bool {
   every holder in holders {
-    agrees(holders, holder.circuit, slot_of(holder))
-      and is_alone(holders, holder.circuit, slot_of(holder))
+    if holder.circuit() is some(circuit) {
+      agrees(holders, circuit, slot_of(holder)) and is_alone(holders, circuit, slot_of(holder))
+    }
   }
 }
 
 spec fn is_at(holder: Holder, place: Place) -> Bool {
-  holder.circuit.gateway == place.gateway and is_in(holder, place.slot)
+  holder.gateway == place.gateway and is_in(holder, place.slot)
 }
 
 // A circuit is placed only where both its ends are, and never on top of another circuit.
@@ -74,17 +73,19 @@ spec fn places_only_sound_circuits(rows: [CrossConnect], holders: [Holder]) -> B
 
 spec fn places_every_sound_circuit(rows: [CrossConnect], holders: [Holder]) -> Bool {
   every holder in holders {
-    if agrees(holders, holder.circuit, slot_of(holder))
-        and is_alone(holders, holder.circuit, slot_of(holder)) {
-      rows.has(CrossConnect { circuit: holder.circuit, slot: slot_of(holder) })
+    if holder.circuit() is some(circuit)
+        and agrees(holders, circuit, slot_of(holder))
+        and is_alone(holders, circuit, slot_of(holder)) {
+      rows.has(CrossConnect { circuit, slot: slot_of(holder) })
     }
   }
 }
 
 spec fn lists_every_disagreement(entries: [Disagreement], holders: [Holder]) -> Bool {
   every holder in holders {
-    agrees(holders, holder.circuit, slot_of(holder))
-      or any entry in entries { entry.circuit == holder.circuit and entry.ends.has(holder) }
+    if holder.circuit() is some(circuit) and not agrees(holders, circuit, slot_of(holder)) {
+      any entry in entries { entry.circuit == circuit and entry.ends.has(holder) }
+    }
   }
 }
 
@@ -95,14 +96,14 @@ spec fn lists_only_disagreements(entries: [Disagreement], holders: [Holder]) -> 
 }
 
 spec fn is_true_of(difference: Difference, circuit: Circuit, holders: [Holder]) -> Bool {
-  has_sdh = any holder in holders { holder.circuit == circuit and holder.position is :sdh(_) }
-  has_sonet = any holder in holders { holder.circuit == circuit and holder.position is :sonet(_) }
+  has_sdh = any holder in holders { holder.circuit() == circuit and holder.position is :sdh(_) }
+  has_sonet = any holder in holders { holder.circuit() == circuit and holder.position is :sonet(_) }
   match difference {
     :no_sdh_end => has_sonet and not has_sdh
     :no_sonet_end => has_sdh and not has_sonet
     :different_slots => has_sdh and has_sonet and any a in holders {
       any b in holders {
-        a.circuit == circuit and b.circuit == circuit and slot_of(a) != slot_of(b)
+        a.circuit() == circuit and b.circuit() == circuit and slot_of(a) != slot_of(b)
       }
     }
   }
@@ -112,7 +113,7 @@ spec fn is_true_of(difference: Difference, circuit: Circuit, holders: [Holder]) 
 spec fn explains_disagreements(entries: [Disagreement], holders: [Holder]) -> Bool {
   every entry in entries {
     is_true_of(entry.difference, entry.circuit, holders)
-      and entry.ends == holders.filter(holder => holder.circuit == entry.circuit)
+      and entry.ends == holders.filter(holder => holder.circuit() == entry.circuit)
   }
 }
 
@@ -124,18 +125,22 @@ spec fn no_circuit_is_listed_twice(entries: [Disagreement]) -> Bool {
   }
 }
 
+// The holder is a circuit's end, and something else holds its slot too.
+spec fn has_rival(holder: Holder, holders: [Holder]) -> Bool {
+  holder.circuit() is some(circuit) and not is_alone(holders, circuit, slot_of(holder))
+}
+
 spec fn lists_every_clash(clashes: [Clash], holders: [Holder]) -> Bool {
   every holder in holders {
-    is_alone(holders, holder.circuit, slot_of(holder))
-      or any clash in clashes { is_at(holder, clash.place) and clash.holders.has(holder) }
+    if has_rival(holder, holders) {
+      any clash in clashes { is_at(holder, clash.place) and clash.holders.has(holder) }
+    }
   }
 }
 
 spec fn lists_only_clashes(clashes: [Clash], holders: [Holder]) -> Bool {
   every clash in clashes {
-    any holder in holders {
-      is_at(holder, clash.place) and not is_alone(holders, holder.circuit, slot_of(holder))
-    }
+    any holder in holders { is_at(holder, clash.place) and has_rival(holder, holders) }
   }
 }
 
@@ -166,7 +171,7 @@ fn slot_of(holder: Holder) -> Slot {
 fn place_of(holder: Holder) -> Place {
   claim every place: Place { is_at(holder, place) == (place == result) }
 
-  Place { gateway: holder.circuit.gateway, slot: slot_of(holder) }
+  Place { gateway: holder.gateway, slot: slot_of(holder) }
 }
 
 // Takes the ends of one circuit. An end that's repeated, as by two exports, makes no difference.
@@ -177,28 +182,29 @@ fn difference_of(ends: [Holder]) -> Difference? {
   none
 }
 
-// Takes the holders of one place.
-fn is_clash(holders: [Holder]) -> Bool {
-  holders.any(holder => holder.circuit != holders[0].circuit)
-}
+// Takes the holders of one place. Those with no name clash with a circuit, but not with each other.
+fn is_clash(holders: [Holder]) -> Bool { holders.any(holder => holder.name != holders[0].name) }
 
 fn disagreements_in(holders: [Holder]) -> List<Disagreement> {
   claim lists_every_disagreement(result, holders) and lists_only_disagreements(result, holders)
   claim explains_disagreements(result, holders) and no_circuit_is_listed_twice(result)
 
   var disagreements = List<Disagreement>()
-  by_circuit = holders.group_by(holder => holder.circuit)
-  for circuit, own in by_circuit {
+  by_circuit = holders.group_by(holder => holder.circuit())
+  for key, own in by_circuit {
     invariant lists_only_disagreements(disagreements, holders)
     invariant explains_disagreements(disagreements, holders)
     invariant no_circuit_is_listed_twice(disagreements)
     invariant every entry in disagreements { not _rest.has(entry.circuit) }
     invariant every holder in holders {
-      _rest.has(holder.circuit)
-        or agrees(holders, holder.circuit, slot_of(holder))
-        or any entry in disagreements { entry.circuit == holder.circuit and entry.ends.has(holder) }
+      if holder.circuit() is some(done)
+          and not _rest.has(done)
+          and not agrees(holders, done, slot_of(holder)) {
+        any entry in disagreements { entry.circuit == done and entry.ends.has(holder) }
+      }
     }
 
+    circuit = key else continue
     if difference_of(own) is some(difference) {
       prove is_true_of(difference, circuit, holders)
       disagreements.push(Disagreement { circuit, difference, ends: own })
@@ -221,7 +227,7 @@ fn clashes_in(holders: [Holder]) -> List<Clash> {
     invariant every clash in clashes { not _rest.has(clash.place) }
     invariant every holder in holders {
       _rest.has(place_of(holder))
-        or is_alone(holders, holder.circuit, slot_of(holder))
+        or not has_rival(holder, holders)
         or any clash in clashes { is_at(holder, clash.place) and clash.holders.has(holder) }
     }
 
@@ -237,19 +243,21 @@ fn cross_connects_in(holders: [Holder]) -> List<CrossConnect> {
 
   var rows = List<CrossConnect>()
   by_place = holders.group_by(holder => place_of(holder))
-  by_circuit = holders.group_by(holder => holder.circuit)
-  for circuit, own in by_circuit {
+  by_circuit = holders.group_by(holder => holder.circuit())
+  for key, own in by_circuit {
     invariant no_slot_is_shared(rows)
     invariant every row in rows { not _rest.has(row.circuit) }
     invariant places_only_sound_circuits(rows, holders)
     invariant every holder in holders {
-      if not _rest.has(holder.circuit)
-          and agrees(holders, holder.circuit, slot_of(holder))
-          and is_alone(holders, holder.circuit, slot_of(holder)) {
-        rows.has(CrossConnect { circuit: holder.circuit, slot: slot_of(holder) })
+      if holder.circuit() is some(done)
+          and not _rest.has(done)
+          and agrees(holders, done, slot_of(holder))
+          and is_alone(holders, done, slot_of(holder)) {
+        rows.has(CrossConnect { circuit: done, slot: slot_of(holder) })
       }
     }
 
+    circuit = key else continue
     if difference_of(own) is none and not is_clash(by_place[place_of(own[0])]) {
       // These steps make the proof several times quicker.
       prove agrees(holders, circuit, slot_of(own[0]))
@@ -279,7 +287,10 @@ pub fn Sheet.of(holders: [Holder]) -> Sheet {
 
   // Whatever the rules above say, no circuit is lost without a word.
   claim every holder in holders {
-    (any row in result.cross_connects { row.circuit == holder.circuit and is_in(holder, row.slot) })
+    holder.name is none
+      or (any row in result.cross_connects {
+        row.circuit == holder.circuit() and is_in(holder, row.slot)
+      })
       or (any entry in result.disagreements { entry.ends.has(holder) })
       or any clash in result.clashes { clash.holders.has(holder) }
   }

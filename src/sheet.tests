@@ -2,7 +2,7 @@ import ./records { Position, Source }
 import ./slots { Address, K, Sts1 }
 
 fn end(gateway: Str, name: Str, position: Position) -> Holder {
-  Holder { circuit: Circuit { gateway, name }, position, source: Source { file: "a.csv", line: 1 } }
+  Holder { gateway, name, position, source: Source { file: "a.csv", line: 1 } }
 }
 
 fn sdh(name: Str, k: K, gateway: Str = "GW") -> Holder {
@@ -12,6 +12,8 @@ fn sdh(name: Str, k: K, gateway: Str = "GW") -> Holder {
 fn sonet(name: Str, sts1: Sts1, gateway: Str = "GW") -> Holder {
   end(gateway, name, :sonet(Slot { sts1, group: 5, vt2: 2 }))
 }
+
+fn unnamed(holder: Holder) -> Holder { Holder { ..holder, name: none } }
 
 fn summary(ends: [Holder]) -> Text {
   sheet = Sheet.of(ends)
@@ -62,6 +64,17 @@ test "each gateway has slots of its own, and a circuit may cross several" {
     == "a in 1, a in 2"
 }
 
+test "a circuit isn't placed over a holder that has no name" {
+  holders = [sdh("a", 1), unnamed(each(sdh("a", 1), sonet("a", 1))), sonet("a", 1)]
+  expect summary(holders) == "clash in 1"
+  expect Sheet.of(holders).clashes[0].holders == holders
+}
+
+test "a holder that has no name is no circuit's end" {
+  expect summary([unnamed(sdh("a", 1)), unnamed(sonet("a", 1)), unnamed(sdh("b", 2))]) == ""
+  expect summary([sdh("a", 1), unnamed(sonet("a", 1))]) == "a no_sonet_end, clash in 1"
+}
+
 // There are few of each, so that generated ends often meet.
 type Gateway = near | far
 type Name = a | b | c
@@ -71,7 +84,11 @@ fn Mention.end(self) -> Holder {
   if @is_sdh { sdh(@name.name, @k, @gateway.name) } else { sonet(@name.name, @k, @gateway.name) }
 }
 
-test "the sheet matches a plain model" (singles: List<Mention>, pairs: List<Mention>) {
+test "the sheet matches a plain model" (
+  singles: List<Mention>,
+  pairs: List<Mention>,
+  rejected: List<Mention>,
+) {
   mentions =
     singles + pairs + pairs.map(mention => Mention { ..mention, is_sdh: not mention.is_sdh })
   var placed = List<Text>(), disagreeing = List<Text>(), shared = List<Text>()
@@ -79,7 +96,8 @@ test "the sheet matches a plain model" (singles: List<Mention>, pairs: List<Ment
     here = mentions.filter(mention => mention.gateway == gateway)
     for k in 1..=3 {
       names = Set.of(here.filter(mention => mention.k == k).map(mention => mention.name))
-      if names.size > 1 { shared.push("{gateway.name} {k}") }
+      is_held = rejected.any(mention => mention.gateway == gateway and mention.k == k)
+      if names.size > 1 or (names.size == 1 and is_held) { shared.push("{gateway.name} {k}") }
     }
 
     for name in Name.all {
@@ -94,7 +112,8 @@ test "the sheet matches a plain model" (singles: List<Mention>, pairs: List<Ment
     }
   }
 
-  sheet = Sheet.of(mentions.map(mention => mention.end()))
+  nameless = rejected.map(mention => unnamed(mention.end()))
+  sheet = Sheet.of(nameless + mentions.map(mention => mention.end()))
   rows = sheet.cross_connects.map(row => "{row.circuit.gateway} {row.circuit.name} {row.slot.sts1}")
   entries = sheet.disagreements.map(entry => "{entry.circuit.gateway} {entry.circuit.name}")
   clashes = sheet.clashes.map(clash => "{clash.place.gateway} {clash.place.slot.sts1}")
