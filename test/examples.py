@@ -170,3 +170,52 @@ sdh.csv:4: the gateway and the circuit must each have a name in printable UTF-8
 sdh.csv:5: the gateway and the circuit must each have a name in printable UTF-8
   SDH,NYC-1\u00a0,,2,1-1-1
 """)
+
+# A gateway's name must be in ASCII, which is checked last. A circuit's needn't be.
+exports = {
+    "sdh.csv": (
+        "SDH,NYC-1,A,1,1-1-1\n"
+        "SDH,NYC-1\u00a0,B,1,1-1-1\n"
+        "SDH,NYC\u200b-1,C,1,1-1-1\n"
+        "SDH,Zürich,D,1,1-8-1\n"
+        "SDH,ZRH ~1,Zürich 東京,1,1-1-1\n"
+    ),
+    "sonet.csv": (
+        "SONET,NYC-1,A,1,1,1\n"
+        "SONET,NYC-1\u00a0,B,1,1,1\n"
+        "SONET,Zürich,D,1,1,1\n"
+        "SONET,ZRH ~1,Zürich 東京,1,1,1\n"
+    ),
+}
+check("look_alikes", exports, 1, """\
+Cross-connects: 2
+
+NYC-1: VC-4 1 = STS-3c 1 (STS-1 1 to 3)
+  K-L-M  STS-1  VT group  VT2  Circuit
+  1-1-1      1         1    1  A
+
+ZRH ~1: VC-4 1 = STS-3c 1 (STS-1 1 to 3)
+  K-L-M  STS-1  VT group  VT2  Circuit
+  1-1-1      1         1    1  Zürich 東京
+
+Circuits whose ends disagree: 0
+
+Slots named by more than one circuit: 0
+
+Rejected records: 5
+
+sdh.csv:2: a gateway's name must be in ASCII
+  SDH,NYC-1\u00a0,B,1,1-1-1
+
+sdh.csv:3: a gateway's name must be in ASCII
+  SDH,NYC\u200b-1,C,1,1-1-1
+
+sdh.csv:4: L must be from 1 to 7
+  SDH,Zürich,D,1,1-8-1
+
+sonet.csv:2: a gateway's name must be in ASCII
+  SONET,NYC-1\u00a0,B,1,1,1
+
+sonet.csv:3: a gateway's name must be in ASCII
+  SONET,Zürich,D,1,1,1
+""")
