@@ -146,6 +146,15 @@ fn main() -> u8 {
     }
   }
 
+  // Nor can one gateway pass for two, by a character that's invisible or looks like another.
+  claim before io.write_stdout(_) {
+    every read_exports(_) returned read {
+      every row in Sheet.of(read.holders).cross_connects {
+        every byte in row.circuit.gateway.bytes { 0x20 <= byte <= 0x7e }
+      }
+    }
+  }
+
   // These are README.md's exit codes, written out so that a slip in Outcome would show.
   claim if read_exports failed _ { result == 2 }
   claim if io.write_stdout failed _ { result == 3 }

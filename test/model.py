@@ -76,9 +76,12 @@ def parse(line, source):
             raise Rejected(f"{label} must be from 1 to {highest}")
 
     end = End(tag, gateway, circuit, network.indexes[numbers], source)
+    is_gateway = re.fullmatch("[ -~]+", gateway)
     if not gateway or not circuit or UNSAFE.search(gateway + circuit):
-        holds = end._replace(circuit=UNNAMED) if gateway and not UNSAFE.search(gateway) else None
+        holds = end._replace(circuit=UNNAMED) if is_gateway else None
         raise Rejected("the gateway and the circuit must each have a name in printable UTF-8", holds)
+    if not is_gateway:
+        raise Rejected("a gateway's name must be in ASCII")
     return end
 
 
@@ -218,7 +221,7 @@ for seed in range(10):
     assert all(check(f"damaged{seed}", scatter(rng, lines))), "the damage should reach every list"
 
 # There are few names and slots, so records repeat, circuits cross gateways and slots are shared.
-GATEWAYS = ["GW", "gw", "GW 2", "Z\u00fcrich"]
+GATEWAYS = ["GW", "gw", "GW 2", "~GW"]
 CIRCUITS = ["a", "A", "#9", '"10"', "\u00e9", "e\u0301"]
 reached = set()
 for seed in range(200):
@@ -234,11 +237,12 @@ assert len(reached) == 4, "each list should be empty and not, with the other emp
 
 # Records with every kind of bad name, and others that are damaged, meet good ones in a few slots.
 BAD_NAMES = ["", " ", "z\udcfcrich", "a\x1b", "a\0", "a\x7f", "\u202ea", "a,b"]
+NOT_ASCII = ["GW\u00a0", "G\u200bW", "\ufeffGW", "\uff27W", "Z\u00fcrich", "Zu\u0308rich", "\u00a0"]
 for seed in range(200):
     rng = random.Random(seed)
     lines = [b"# A comment"]
     for _ in range(rng.randrange(12)):
-        gateway = rng.choice(rng.choice([GATEWAYS, ["GW"], ["GW"], BAD_NAMES]))
+        gateway = rng.choice(rng.choice([GATEWAYS, ["GW"], ["GW"], BAD_NAMES, NOT_ASCII]))
         circuit = rng.choice(rng.choice([CIRCUITS, BAD_NAMES]))
         pair = both_ends(gateway, circuit, rng.choice([0, 62, len(SLOTS) - 1]))
         lines += rng.choice([pair, pair, pair[:1], pair[1:], [damage(rng, rng.choice(pair))]])
