@@ -6,7 +6,6 @@
 - **How many VC-4s can there be?** SPEC.md gives no range. Here it's 1 to 256, and STS-1s are 1 to 768, as on the largest standard line (STM-256, OC-768). A gateway's name stands for one line, so a site with several lines gives each a name.
 - **Does a circuit with only one end belong on the sheet?** Here it doesn't. It's listed as disagreeing, with the slot that its one end maps to.
 - **Who gets a slot that two circuits name?** Here nobody does, even if one of them has two ends that agree, since the other may be carrying traffic there.
-- **Should names that look alike match?** Here they don't. A gateway's name with a zero-width or no-break space in it, or with its accents encoded another way, is another gateway. So the sheet can seem to show one slot twice, with nothing listed. A name can also be such a space alone. The alternatives are to allow only ASCII names, or to take the gateways from a list.
 - **How can a finished export be told from a half-written one?** Here it can't, unless it changes while it's being read. One that's empty or stops after a whole record is taken as complete, so it can hide a shared slot, with nothing listed. Element managers should write a hidden file and rename it. The alternative is to require a last line that marks the end.
 - **Should any drop during a run stop it?** Here it doesn't, and each export is taken as it is when its turn comes. So a circuit that moves from one export to another during a run can be missed, with nothing listed. The alternative is to print no sheet if the folder changed at all, which in a busy folder could be every time.
 - **Are there circuits that fill a whole VC-4?** Here there are only 2-megabit ones. A VC-4's STS-3c is shown above its tributaries.
@@ -18,6 +17,7 @@
 4. A record whose numbers are out of range is rejected and listed, never mapped, and never keeps a circuit off the sheet by holding a slot.
 5. A circuit is on the sheet only if its two ends agree, and one that's left off is listed with the reason.
 6. The C module reads exports only from the folder that I named, and changes nothing.
+7. Every gateway on the sheet has a name in printable ASCII.
 
 ## Other rules
 - The names of the folder and its exports needn't be UTF-8. A folder with a line feed in its path is refused.
@@ -28,7 +28,7 @@
 - A circuit's ends are matched by the gateway's name and its own, so it may cross several gateways. Names are compared exactly, including their case.
 - A name is printable UTF-8, isn't empty and has no comma. Control characters, line and paragraph separators, direction marks and U+10FE80 to U+10FEFF aren't printable. Quotes aren't special. A number is digits alone. A record that breaks these rules is rejected and listed.
 - Blanks around a field are ignored, and so is a byte-order mark at the start of an export. A record that follows one elsewhere, as where two exports were joined, is rejected. A line ends with LF, CR LF or CR.
-- A record with several faults is listed once, for the first that's found: its form, then its numbers from left to right, then its names.
+- A record with several faults is listed once, for the first that's found: its form, then its numbers from left to right, then whether its names are printable, and last whether its gateway's is in ASCII.
 - A rejected record is no circuit's end, so its circuit may also be listed as having no end in that network.
 - The sheet and the shared slots are in order of gateway and slot, the disagreements of gateway and circuit, and the rejections of file and line. So are the records under one entry. Names are ordered by their bytes.
 - A circuit that one network lacks is listed for that, even if the other has it in two slots.

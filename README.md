@@ -48,6 +48,8 @@ Write an export under a name that begins with a dot, and then rename it, since a
 
 The VC-4 is from 1 to 256, and the STS-1 from 1 to 768. K, M and the VT2 are from 1 to 3, and L and the VT group from 1 to 7. NOTES.md has the finer rules, and the open questions.
 
+A gateway's name may have only the ASCII characters from space to `~`, and a circuit's may be any printable UTF-8. Both are compared exactly, case and all, so `NYC-1` and `nyc-1` are two gateways.
+
 A record that's rejected only for its circuit's name still holds its slot. If an accepted record names that slot too, nobody is placed there, and it's listed as shared, with `(unnamed, rejected)` for the missing name. A slot that only rejected records name isn't listed as shared. A record with a wrong form, a number out of range or a bad gateway name holds nothing, since its slot would be a guess. So a circuit can be placed in the slot that such a record meant.
 
 The C module that parses them is in legacy/, and src/exports.c connects it to the rest.
@@ -59,12 +61,13 @@ The proofs begin with the lines that the C module returns, whatever they hold, a
 - Different TU-12 addresses get different slots, each inside its own VC-4's STS-3c. Mapping a slot back gives the same VC-4 and K-L-M.
 
 **Records**
-- A record is accepted exactly when its numbers are in range and both its names are printable UTF-8 and not empty. It keeps its names, numbers, file and line.
+- A record is accepted exactly when its numbers are in range, its gateway's name is printable ASCII, its circuit's is printable UTF-8, and neither is empty. It keeps its names, numbers, file and line.
 - Any other line is rejected, and is no circuit's end. Its rejection has its file, line and text, and a reason that's true of it, such as the first number that's out of range. If the C module couldn't parse the line, the reason is the one that the module gave.
 - A rejected record holds its slot exactly when all that's wrong is its circuit's name. So one whose numbers are out of range is never mapped, and keeps no circuit off the sheet by holding a slot.
 
 **The sheet**
 - No two rows have the same slot at the same gateway, and no circuit has two rows at one gateway.
+- Every row's gateway has a name in printable ASCII.
 - No row is in a slot whose gateway and numbers are in a record with any other circuit name, whether that record was accepted or rejected.
 - A circuit is placed exactly when both networks' accepted records have it in one slot and no other, and no other circuit or rejected record holds that slot.
 - Every circuit whose ends disagree is listed once, with the right reason and exactly its own ends. Every slot that a circuit shares with another, or with a rejected record, is listed once, with exactly the records that hold it. Nothing else is on those two lists.

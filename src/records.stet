@@ -17,7 +17,7 @@ pub data Holder { gateway: Text, name: Text?, position: Position, source: Source
 
 pub fn Holder.circuit(self) -> Circuit? { Circuit { gateway: @gateway, name: try @name } }
 
-pub type Reason = out_of_range(Field) | bad_name | unreadable(Fault)
+pub type Reason = out_of_range(Field) | bad_name | gateway_not_ascii | unreadable(Fault)
 pub type Field = vc4 | k | l | m | sts1 | group | vt2
 pub data Rejection { reason: Reason, text: Text, source: Source }
 
@@ -55,9 +55,13 @@ spec fn is_name(bytes: [u8]) -> Bool {
     and every char in text.chars.remaining() { is_printable(char) }
 }
 
+spec fn is_gateway_name(bytes: [u8]) -> Bool {
+  is_name(bytes) and every byte in bytes { 0x20 <= byte <= 0x7e }
+}
+
 // Nothing is wrong with the line, except perhaps its circuit's name.
 spec fn holds_a_slot(content: Content) -> Bool {
-  content is :record(record) and is_in_range(record.numbers) and is_name(record.gateway)
+  content is :record(record) and is_in_range(record.numbers) and is_gateway_name(record.gateway)
 }
 
 spec fn is_acceptable(content: Content) -> Bool {
@@ -77,7 +81,8 @@ spec fn is_outside(numbers: Numbers, field: Field) -> Bool {
   }
 }
 
-// The reason is true of the line, and is the first that is: numbers from the left, and then names.
+// The reason is true of the line, and is the first that is: numbers from the left, then names, and
+// last the gateway's characters.
 spec fn is_reason_for(reason: Reason, content: Content) -> Bool {
   match reason {
     :unreadable(fault) => content == :fault(fault)
@@ -89,6 +94,11 @@ spec fn is_reason_for(reason: Reason, content: Content) -> Bool {
     :bad_name => content is :record(record)
       and is_in_range(record.numbers)
       and not (is_name(record.gateway) and is_name(record.circuit))
+    :gateway_not_ascii => content is :record(record)
+      and is_in_range(record.numbers)
+      and is_name(record.gateway)
+      and is_name(record.circuit)
+      and not is_gateway_name(record.gateway)
   }
 }
 
@@ -153,7 +163,14 @@ fn holder_of(content: Content, source: Source) -> Holder {
     :record(record) => {
       position = position_of(record.numbers)
       gateway = name_of(record.gateway) else fail Reason.bad_name
-      Holder { gateway, name: name_of(record.circuit), position, source }
+      name = name_of(record.circuit)
+
+      // Outside ASCII, two names can look the same, and one gateway would pass for two.
+      if not record.gateway.all(byte => byte is ' '..='~') {
+        fail if name is none { Reason.bad_name } else { Reason.gateway_not_ascii }
+      }
+
+      Holder { gateway, name, position, source }
     }
   }
 }

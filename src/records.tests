@@ -29,12 +29,12 @@ fn is_rejected_but_holds_its_slot(circuit: [u8]) -> Bool {
 }
 
 test "a record in range becomes an end" {
-  records = records_of(record(:sdh(256, 3, 7, 3), "Zürich", "ZRH-NYC 1"))
+  records = records_of(record(:sdh(256, 3, 7, 3), "ZRH", "Zürich-NYC 1"))
   expect records.rejections.is_empty()
   expect records.holders == [
     Holder {
-      gateway: "Zürich",
-      name: "ZRH-NYC 1",
+      gateway: "ZRH",
+      name: "Zürich-NYC 1",
       position: :sdh(Address { vc4: 256, k: 3, l: 7, m: 3 }),
       source: Source { file: "a.csv", line: 7 },
     },
@@ -72,10 +72,23 @@ test "a name that's empty or unsafe to print is rejected" {
   expect is_rejected_but_holds_its_slot(name)
 }
 
-test "a name may have any character that's printable" {
+test "a circuit's name may have any character that's printable" {
   name = each("~", "a b", "#1", `"a"`, "\u{a1}", "東京", "القاهرة", "\u{1f4de}")
-  records = records_of(record(:sdh(1, 1, 1, 1), name, name))
-  expect records.holders.filter_map(end => end.circuit()) == [Circuit { gateway: name, name }]
+  records = records_of(record(:sdh(1, 1, 1, 1), circuit: name))
+  expect records.holders.filter_map(end => end.circuit()) == [Circuit { gateway: "GW", name }]
+}
+
+test "a gateway's name may have any character from space to ~" {
+  gateway = "a{Char(u8(each(0x20..0x7f)))}b"
+  records = records_of(record(:sdh(1, 1, 1, 1), gateway))
+  expect records.holders.filter_map(end => end.circuit()) == [Circuit { gateway, name: "a" }]
+}
+
+test "a gateway's name that isn't ASCII is rejected for that only if all else is right" {
+  gateway = each("GW\u{a0}", "G\u{200b}W", "\u{a1}", "Zürich", "東京", "القاهرة", "\u{1f4de}")
+  expect is_rejected(record(:sdh(1, 1, 1, 1), gateway), :gateway_not_ascii)
+  expect is_rejected(record(:sdh(1, 1, 1, 1), gateway, circuit: ""), :bad_name)
+  expect is_rejected(record(:sdh(1, 1, 8, 1), gateway), :out_of_range(:l))
 }
 
 test "a name that could break a row or turn it around is rejected" {

@@ -32,6 +32,7 @@ fn describe_reason(reason: Reason) -> Str {
   match reason {
     :out_of_range(field) => describe_range(field)
     :bad_name => "the gateway and the circuit must each have a name in printable UTF-8"
+    :gateway_not_ascii => "a gateway's name must be in ASCII"
     :unreadable(fault) => describe_fault(fault)
   }
 }

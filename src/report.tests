@@ -131,6 +131,7 @@ test describe_reason {
   :out_of_range(:group)          => "the VT group must be from 1 to 7"
   :out_of_range(:vt2)            => "the VT2 must be from 1 to 3"
   :bad_name                      => "the gateway and the circuit must each have a name in printable UTF-8"
+  :gateway_not_ascii             => "a gateway's name must be in ASCII"
   :unreadable(:unknown_network)  => "a record must begin with SDH or SONET"
   :unreadable(:bad_sdh_fields)   => "expected SDH,gateway,circuit,VC-4,K-L-M"
   :unreadable(:bad_sonet_fields) => "expected SONET,gateway,circuit,STS-1,VT group,VT2"
