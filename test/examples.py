@@ -219,3 +219,33 @@ sonet.csv:2: a gateway's name must be in ASCII
 sonet.csv:3: a gateway's name must be in ASCII
   SONET,Zürich,D,1,1,1
 """)
+
+# An export of zero bytes can't be read.
+exports = {
+    "sdh.csv": "SDH,NYC-1,A,1,1-1-1\n",
+    "sdh-east.csv": "",
+    "sonet.csv": "SONET,NYC-1,A,1,1,1\n",
+}
+check("zero_bytes", exports, 2, err="slotmap: zero_bytes: sdh-east.csv: The file is empty\n")
+
+# One with anything in it can, and a hidden file is ignored.
+exports = {
+    "sdh.csv": "SDH,NYC-1,A,1,1-1-1\n",
+    ".sdh-east.csv": "",
+    "sdh-west.csv": "\n",
+    "sdh-north.csv": "# no circuits yet",
+    "sonet.csv": "SONET,NYC-1,A,1,1,1\n",
+}
+check("nearly_empty", exports, 0, """\
+Cross-connects: 1
+
+NYC-1: VC-4 1 = STS-3c 1 (STS-1 1 to 3)
+  K-L-M  STS-1  VT group  VT2  Circuit
+  1-1-1      1         1    1  A
+
+Circuits whose ends disagree: 0
+
+Slots named by more than one circuit: 0
+
+Rejected records: 0
+""")
