@@ -161,12 +161,16 @@ def lists_of(exports):
 
 
 def check(title, exports):
-    """Runs the program on these exports, and returns the number of entries in each list."""
+    """Runs the program on these exports, and returns the number of entries in each list, if any."""
     folder = pathlib.Path(title)
     folder.mkdir()
     for name, export in exports.items():
         (folder / os.fsdecode(name)).write_bytes(export)
     run = subprocess.run([os.environ["PROGRAM"], folder], capture_output=True, timeout=120)
+    if empty := [name for name, export in exports.items() if not export]:
+        message = b"slotmap: %s: %s: The file is empty\n" % (title.encode(), min(empty))
+        assert (run.returncode, run.stdout, run.stderr) == (2, b"", message), f"{title}: {run}"
+        return None
     assert run.stderr == b"", f"{title}: {run.stderr}"
 
     lists = lists_of(exports)
@@ -193,12 +197,12 @@ FILES = [b"a.csv", b"B.csv", b"9", b"10", b"x\x1b\n.txt", b"z\xfcrich", "z\u00fc
 
 
 def scatter(rng, lines):
-    """Deals the lines out among several exports, with every kind of line end."""
+    """Deals the lines out among several exports, with every kind of line end. None is empty."""
     names = rng.sample(FILES, rng.randint(2, len(FILES)))
     parts = {name: [rng.choice([b"", BYTE_ORDER_MARK])] for name in names}
     for line in rng.sample(lines, len(lines)):
         parts[rng.choice(names)] += [line, rng.choice([b"\n", b"\r\n", b"\r"])]
-    return {name: b"".join(each[: rng.choice([-1, None])]) for name, each in parts.items()}
+    return {name: b"".join(each[: rng.choice([-1, None])]) or b"\n" for name, each in parts.items()}
 
 
 PIECES = [b"", b",", b"-", b"+", b'"', b" ", b"\t", b"\r", b"#", b"\0", b"\xff", b"\xe2\x80"]
@@ -247,6 +251,15 @@ for seed in range(200):
         pair = both_ends(gateway, circuit, rng.choice([0, 62, len(SLOTS) - 1]))
         lines += rng.choice([pair, pair, pair[:1], pair[1:], [damage(rng, rng.choice(pair))]])
     check(f"misnamed{seed}", scatter(rng, lines))
+
+# A drop can fail after any byte of any export, or of several. Only one with no bytes stops the run.
+NAMES = [b"a.csv", b"b.csv", b"c.csv"]
+whole = BYTE_ORDER_MARK + b" \r\n# A\n" + b"\n".join(both_ends("GW", "a", 0))
+for n, (name, size) in enumerate(itertools.product(NAMES, range(len(whole)))):
+    check(f"cut{n}", dict.fromkeys(NAMES, whole) | {name: whole[:size]})
+for n, contents in enumerate(itertools.product([None, b"", b"\n", b"\0", whole], repeat=len(NAMES))):
+    if exports := {name: each for name, each in zip(NAMES, contents) if each is not None}:
+        check(f"dropped{n}", exports)
 
 every_slot = itertools.product(range(8), range(len(SLOTS)))
 full = [line for n, index in every_slot for line in both_ends(f"GW{n}", f"circuit {index}", index)]
