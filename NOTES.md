@@ -6,7 +6,7 @@
 - **How many VC-4s can there be?** SPEC.md gives no range. Here it's 1 to 256, and STS-1s are 1 to 768, as on the largest standard line (STM-256, OC-768). A gateway's name stands for one line, so a site with several lines gives each a name.
 - **Does a circuit with only one end belong on the sheet?** Here it doesn't. It's listed as disagreeing, with the slot that its one end maps to.
 - **Who gets a slot that two circuits name?** Here nobody does, even if one of them has two ends that agree, since the other may be carrying traffic there.
-- **How can a finished export be told from a half-written one?** Here it can't, unless it changes while it's being read. One that's empty or stops after a whole record is taken as complete, so it can hide a shared slot, with nothing listed. Element managers should write a hidden file and rename it. The alternative is to require a last line that marks the end.
+- **How can a finished export be told from a half-written one?** Here it can't, unless it changes while it's being read. One that stops after a whole record is taken as complete, so it can hide a shared slot, with nothing listed. Element managers should write a hidden file and rename it. The alternative is to require a last line that marks the end.
 - **Should any drop during a run stop it?** Here it doesn't, and each export is taken as it is when its turn comes. So a circuit that moves from one export to another during a run can be missed, with nothing listed. The alternative is to print no sheet if the folder changed at all, which in a busy folder could be every time.
 - **Are there circuits that fill a whole VC-4?** Here there are only 2-megabit ones. A VC-4's STS-3c is shown above its tributaries.
 

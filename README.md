@@ -44,7 +44,7 @@ Each file in the folder has one record on a line. Blank lines and lines that beg
     SDH,gateway,circuit,VC-4,K-L-M
     SONET,gateway,circuit,STS-1,VT group,VT2
 
-Write an export under a name that begins with a dot, and then rename it, since a half-written one can pass for complete. Save the sheet somewhere else, or a later run will read it as an export.
+Write an export under a name that begins with a dot, and then rename it, since a half-written one can pass for complete. An export of zero bytes counts as one that can't be read, so give one that has no records a blank line or a comment. Save the sheet somewhere else, or a later run will read it as an export.
 
 The VC-4 is from 1 to 256, and the STS-1 from 1 to 768. K, M and the VT2 are from 1 to 3, and L and the VT group from 1 to 7. NOTES.md has the finer rules, and the open questions.
 
@@ -81,11 +81,11 @@ The proofs don't rule out a crash, as when memory runs out.
 
 ## What's only tested
 - The C module and src/exports.c: which files are exports, and how their bytes become lines, names and numbers. test/sanitize.sh also runs the module under the address and undefined-behavior sanitizers, if the C compiler has them.
-- That an export which is written to while it's being read stops the run.
+- That an export stops the run if it has zero bytes, or is written to while it's being read.
 - The printed text: that it shows every entry, with the right words and numbers, in the right order, and with no control characters from the exports.
 - That the exports are read once each and in order, and that a wrong command line exits with 2.
 
-test/model.py compares every line that the built program prints, and its exit code, with a separate model. It tries folders of several exports that are damaged, that crowd circuits and badly named records into a few slots, and that fill eight gateways.
+test/model.py compares every line that the built program prints, and its exit code, with a separate model. It tries folders of several exports that are damaged or cut short, that crowd circuits and badly named records into a few slots, and that fill eight gateways.
 
 ## What's checked at run time
 The C module runs in a sandbox, where it can read only the folder that you name and the system's own programs and libraries. It can't write files or use the network, and package.stet refuses a build that leaves the sandbox out. Each of its answers is checked against its type.

@@ -174,8 +174,10 @@ static int read_line(struct sx_reader *reader, struct sx_span *text)
     }
     if (ferror(reader->file))
         return errno != 0 ? errno : EIO;
-    if (c == EOF && size == 0)
-        return end_if_unchanged(reader);
+    if (c == EOF && size == 0) {
+        error = end_if_unchanged(reader);
+        return error == SX_END && reader->line_number == 0 ? SX_EMPTY : error;
+    }
 
     reader->line_number++;
     text->data = reader->buffer;
@@ -278,6 +280,7 @@ const char *sx_strerror(int error)
     switch (error) {
     case SX_NOT_A_FILE: return "Not a plain file";
     case SX_CHANGED: return "Changed while it was read";
+    case SX_EMPTY: return "The file is empty";
     default: return strerror(error);
     }
 }

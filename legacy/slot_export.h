@@ -55,7 +55,8 @@ int sx_open(const char *folder, const char *name, struct sx_reader **reader);
 /*
  * Reads the next line that's neither blank nor a comment. Its spans last until the next call.
  * Returns 0, SX_END if there are no more, or an error for sx_strerror. If the export was written to
- * while it was open, it ends with SX_CHANGED, and the lines before that can't be trusted.
+ * while it was open, it ends with SX_CHANGED, and the lines before that can't be trusted. An
+ * export of zero bytes ends with SX_EMPTY, since that's what a failed drop leaves.
  */
 int sx_next(struct sx_reader *reader, struct sx_line *line);
 
@@ -64,6 +65,7 @@ void sx_close(struct sx_reader *reader);
 #define SX_END (-1)
 #define SX_NOT_A_FILE (-2)
 #define SX_CHANGED (-3)
+#define SX_EMPTY (-4)
 
 const char *sx_strerror(int error);
 

@@ -24,6 +24,7 @@ pub port Exports {
 
   Reader.open(folder: grants.Readable, name: [u8]) -> Reader fails glue.LibraryError
 
-  // Returns none at the end of the export, or fails there if it was written to while it was open.
+  // Returns none at the end of the export, or fails there if it has no bytes, or was written to
+  // while it was open.
   Reader.next(edit self) -> Line? fails glue.LibraryError
 }

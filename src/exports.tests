@@ -45,8 +45,13 @@ test "each reader keeps its own position" {
 }
 
 test "a reader stays at the end" {
-  var reader = open("empty.csv")
+  var reader = open("records.csv")
+  while reader.next() is not none {}
   expect reader.next() is none and reader.next() is none
+}
+
+test "an export of zero bytes can't be read" {
+  expect lines_of("empty.csv") fails glue.LibraryError { message: "The file is empty" }
 }
 
 test "only a plain file opens" {
