@@ -1,14 +1,7 @@
 # Notes
 
 ## Open questions
-- **What do the element managers really write?** SPEC.md gives no format, so the program has its own: one comma-separated record on a line, tagged SDH or SONET. Only the C module knows it.
-- **How are STS-1s numbered?** Here they count along the whole line, so VC-4 n is STS-3c n, which spans STS-1s 3n-2 to 3n. K picks one of those three, L is the VT group and M is the VT2. Equipment that numbers STS-1s in their interleaved order would need another mapping.
-- **How many VC-4s can there be?** SPEC.md gives no range. Here it's 1 to 256, and STS-1s are 1 to 768, as on the largest standard line (STM-256, OC-768). A gateway's name stands for one line, so a site with several lines gives each a name.
-- **Does a circuit with only one end belong on the sheet?** Here it doesn't. It's listed as disagreeing, with the slot that its one end maps to.
-- **Who gets a slot that two circuits name?** Here nobody does, even if one of them has two ends that agree, since the other may be carrying traffic there.
-- **How can a finished export be told from a half-written one?** Here it can't, unless it changes while it's being read. One that stops after a whole record is taken as complete, so it can hide a shared slot, with nothing listed. Element managers should write a hidden file and rename it. The alternative is to require a last line that marks the end.
-- **Should any drop during a run stop it?** Here it doesn't, and each export is taken as it is when its turn comes. So a circuit that moves from one export to another during a run can be missed, with nothing listed. The alternative is to print no sheet if the folder changed at all, which in a busy folder could be every time.
-- **Are there circuits that fill a whole VC-4?** Here there are only 2-megabit ones. A VC-4's STS-3c is shown above its tributaries.
+There are none.
 
 ## Rules that must always hold
 1. Each of a VC-4's 63 tributaries has a SONET slot to itself, inside that VC-4's STS-3c.
@@ -20,16 +13,19 @@
 7. Every gateway on the sheet has a name in printable ASCII.
 
 ## Other rules
+- A gateway's name stands for one line, so a site with several lines gives each a name.
 - The names of the folder and its exports needn't be UTF-8. A folder with a line feed in its path is refused.
 - Subfolders and names that begin with a dot aren't exports, so an element manager can write a hidden file and then rename it.
 - If an export can't be read, or is a link, a pipe or a device, no sheet is printed, since a missed record could hide a shared slot. A folder with no exports is an error too.
 - Nor is a sheet printed if an export's size or modification time changes while it's being read. Renaming a new file over it doesn't stop the run.
+- A drop during a run doesn't otherwise stop it, and each export is taken as it is when its turn comes.
 - Every export counts, and a newer one doesn't replace an older one. A record that's repeated changes nothing, but a circuit that one network has in two slots disagrees.
-- A circuit's ends are matched by the gateway's name and its own, so it may cross several gateways. Names are compared exactly, including their case.
+- A circuit's ends are matched by the gateway's name and its own, so it may cross several gateways.
 - A name is printable UTF-8, isn't empty and has no comma. Control characters, line and paragraph separators, direction marks and U+10FE80 to U+10FEFF aren't printable. Quotes aren't special. A number is digits alone. A record that breaks these rules is rejected and listed.
 - Blanks around a field are ignored, and so is a byte-order mark at the start of an export. A record that follows one elsewhere, as where two exports were joined, is rejected. A line ends with LF, CR LF or CR.
 - A record with several faults is listed once, for the first that's found: its form, then its numbers from left to right, then whether its names are printable, and last whether its gateway's is in ASCII.
 - A rejected record is no circuit's end, so its circuit may also be listed as having no end in that network.
 - The sheet and the shared slots are in order of gateway and slot, the disagreements of gateway and circuit, and the rejections of file and line. So are the records under one entry. Names are ordered by their bytes.
-- A circuit that one network lacks is listed for that, even if the other has it in two slots.
+- A circuit that one network lacks stays off the sheet, and is listed for that, with the slots that it has, even if the other network has it in two.
+- Nobody gets a slot that two circuits name, even if one of them has two ends that agree, since the other may be carrying traffic there.
 - On the lists, anything in a rejected line or a file's name that isn't printable UTF-8 is shown as U+FFFD.

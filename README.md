@@ -2,7 +2,7 @@
 
 Says which SONET slot carries each 2-megabit circuit at an SDH/SONET gateway. It reads both networks' slot exports from one folder, prints a cross-connect sheet, and lists what doesn't fit.
 
-TU-12 K-L-M in VC-4 n goes to STS-1 3(n-1)+K, VT group L and VT2 M, and the VC-4 goes to STS-3c n.
+TU-12 K-L-M in VC-4 n goes to STS-1 3(n-1)+K, VT group L and VT2 M, and the VC-4 goes to STS-3c n. So STS-1s are counted along the whole line, and not in their interleaved order.
 
 ## Running it
 You need Stet and a C compiler. Keep the folder slotmap.foreign beside the program.
@@ -46,13 +46,19 @@ Each file in the folder has one record on a line. Blank lines and lines that beg
 
 Write an export under a name that begins with a dot, and then rename it, since a half-written one can pass for complete. An export of zero bytes counts as one that can't be read, so give one that has no records a blank line or a comment. Save the sheet somewhere else, or a later run will read it as an export.
 
-The VC-4 is from 1 to 256, and the STS-1 from 1 to 768. K, M and the VT2 are from 1 to 3, and L and the VT group from 1 to 7. NOTES.md has the finer rules, and the open questions.
+The VC-4 is from 1 to 256, and the STS-1 from 1 to 768. K, M and the VT2 are from 1 to 3, and L and the VT group from 1 to 7. NOTES.md has the finer rules.
 
 A gateway's name may have only the ASCII characters from space to `~`, and a circuit's may be any printable UTF-8. Both are compared exactly, case and all, so `NYC-1` and `nyc-1` are two gateways.
 
-A record that's rejected only for its circuit's name still holds its slot. If an accepted record names that slot too, nobody is placed there, and it's listed as shared, with `(unnamed, rejected)` for the missing name. A slot that only rejected records name isn't listed as shared. A record with a wrong form, a number out of range or a bad gateway name holds nothing, since its slot would be a guess. So a circuit can be placed in the slot that such a record meant.
+A record that's rejected only for its circuit's name still holds its slot. If an accepted record names that slot too, nobody is placed there, and it's listed as shared, with `(unnamed, rejected)` for the missing name. A slot that only rejected records name isn't listed as shared.
 
-The C module that parses them is in legacy/, and src/exports.c connects it to the rest.
+The C module that parses the exports is in legacy/, and src/exports.c connects it to the rest. Only that module knows their format.
+
+## Limits
+- A record with a wrong form, a number out of range or a bad gateway name holds nothing, since its slot would be a guess. It's listed as rejected, but another circuit can be placed in the slot that it meant.
+- An export needs no end marker. One that stops after a whole record passes for complete, so it can hide a shared slot, with nothing listed.
+- A circuit that moves from one export to another during a run can be missed, with nothing listed.
+- Only 2-megabit circuits are recorded, and none that fills a whole VC-4.
 
 ## What's proved
 The proofs begin with the lines that the C module returns, whatever they hold, and end with the four lists, before they're turned into text.
