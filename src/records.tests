@@ -84,7 +84,7 @@ test "a gateway's name may have any character from space to ~" {
   expect records.holders.filter_map(end => end.circuit()) == [Circuit { gateway, name: "a" }]
 }
 
-test "a gateway's name that isn't ASCII is rejected for that only if all else is right" {
+test "a gateway's name that isn't ASCII is rejected, and that's checked last" {
   gateway = each("GW\u{a0}", "G\u{200b}W", "\u{a1}", "Zürich", "東京", "القاهرة", "\u{1f4de}")
   expect is_rejected(record(:sdh(1, 1, 1, 1), gateway), :gateway_not_ascii)
   expect is_rejected(record(:sdh(1, 1, 1, 1), gateway, circuit: ""), :bad_name)

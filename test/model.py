@@ -79,7 +79,8 @@ def parse(line, source):
     is_gateway = re.fullmatch("[ -~]+", gateway)
     if not gateway or not circuit or UNSAFE.search(gateway + circuit):
         holds = end._replace(circuit=UNNAMED) if is_gateway else None
-        raise Rejected("the gateway and the circuit must each have a name in printable UTF-8", holds)
+        reason = "the gateway and the circuit must each have a name in printable UTF-8"
+        raise Rejected(reason, holds)
     if not is_gateway:
         raise Rejected("a gateway's name must be in ASCII")
     return end
@@ -257,7 +258,9 @@ NAMES = [b"a.csv", b"b.csv", b"c.csv"]
 whole = BYTE_ORDER_MARK + b" \r\n# A\n" + b"\n".join(both_ends("GW", "a", 0))
 for n, (name, size) in enumerate(itertools.product(NAMES, range(len(whole)))):
     check(f"cut{n}", dict.fromkeys(NAMES, whole) | {name: whole[:size]})
-for n, contents in enumerate(itertools.product([None, b"", b"\n", b"\0", whole], repeat=len(NAMES))):
+
+CONTENTS = [None, b"", b"\n", b"\0", whole]
+for n, contents in enumerate(itertools.product(CONTENTS, repeat=len(NAMES))):
     if exports := {name: each for name, each in zip(NAMES, contents) if each is not None}:
         check(f"dropped{n}", exports)
 
