@@ -11,6 +11,8 @@ There are none.
 5. A circuit is on the sheet only if its two ends agree, and one that's left off is listed with the reason.
 6. The C module reads exports only from the folder that I named, and changes nothing.
 7. Every gateway on the sheet has a name in printable ASCII.
+8. Adding a plan to its exports puts every filled order's circuit on the sheet, at each of its gateways and within its range. It takes no circuit off the sheet, and adds nothing to any list.
+9. A refused order takes no slot at any gateway.
 
 ## Other rules
 - A gateway's name stands for one line, so a site with several lines gives each a name.
@@ -29,3 +31,9 @@ There are none.
 - A circuit that one network lacks stays off the sheet, and is listed for that, with the slots that it has, even if the other network has it in two.
 - Nobody gets a slot that two circuits name, even if one of them has two ends that agree, since the other may be carrying traffic there.
 - On the lists, anything in a rejected line or a file's name that isn't printable UTF-8 is shown as U+FFFD.
+- An order's names, numbers, blanks, comments, line ends and byte-order mark follow the exports' rules. There may be no orders.
+- A line of the orders is bad if it breaks those rules, has a range that's backwards or outside 1 to 256, names a gateway twice, or names an earlier order's circuit. Only the first bad line is reported, and every line is counted, even a blank one or a comment.
+- The exports are read before the orders, so if both are at fault, it's the exports that are reported.
+- A slot is free if no record holds it and no earlier order got it. The first is the lowest by VC-4, then K, L and M.
+- An order is refused at the first of its gateways, as written, that has a reason, and for the first reason that applies there.
+- A plan has a filled order's records with its gateways as ordered and SDH before SONET, and with no added blanks or leading zeros. It ends with the count of rejected records, even if that's 0, and each one's file, line and reason.
