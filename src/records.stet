@@ -148,7 +148,7 @@ fn position_of(numbers: Numbers) -> Position {
 }
 
 // Names go on the sheet as they are, so they have to be safe to print.
-fn name_of(bytes: [u8]) -> Text? {
+pub fn name_of(bytes: [u8]) -> Text? {
   claim (result is not none) == is_name(bytes)
   claim if result is some(name) { name.bytes == bytes }
 

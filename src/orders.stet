@@ -1,0 +1,68 @@
+// Reads the orders for new circuits. Their names, numbers and lines follow the exports' rules.
+import ./records
+import ./slots { Vc4 }
+
+// A gateway that an ordered circuit crosses, and the VC-4s that it may use there.
+pub data Crossing { gateway: Text, first: Vc4, last: Vc4 }
+
+pub data Order { circuit: Text, crossings: List<Crossing> }
+
+pub table Problem  | message: Str {
+  bad_fields       | "expected ORDER,circuit and then gateway,first VC-4,last VC-4 for each gateway"
+  bad_circuit      | "the circuit must have a name in printable UTF-8"
+  bad_gateway      | "a gateway must have a name in printable ASCII"
+  bad_vc4          | "a VC-4 must be a number from 1 to 256"
+  backwards        | "the first VC-4 is above the last"
+  repeated_gateway | "a gateway is named twice"
+  repeated_circuit | "an earlier order has the same circuit"
+}
+
+pub data BadLine { number: Int, problem: Problem }
+
+const blanks = ascii_set(" \t")
+const line_ends = ascii_set("\r\n")
+
+fn vc4_of(field: [u8]) -> Vc4? { Vc4.of(try field.parse_digits(10)) }
+
+fn crossing_of(fields: [[u8]]) -> Crossing {
+  [name, from, to] = fields else fail Problem.bad_fields
+  gateway = records.name_of(name) else fail Problem.bad_gateway
+  if not name.is_ascii() { fail Problem.bad_gateway }
+
+  first = vc4_of(from) else fail Problem.bad_vc4
+  last = vc4_of(to) else fail Problem.bad_vc4
+  if first > last { fail Problem.backwards }
+  Crossing { gateway, first, last }
+}
+
+fn order_of(line: [u8]) -> Order {
+  fields = line.split(',').map(field => field.trim_chars(blanks))
+  if fields.size < 5 or fields.size % 3 != 2 or fields[0] != "ORDER" { fail Problem.bad_fields }
+  circuit = records.name_of(fields[1]) else fail Problem.bad_circuit
+
+  var crossings = List<Crossing>(), gateways = Set<Text>()
+  for three in fields[2..].chunks(3) {
+    crossing = crossing_of(three)
+    if not gateways.add(crossing.gateway) { fail Problem.repeated_gateway }
+    crossings.push(crossing)
+  }
+
+  Order { circuit, crossings }
+}
+
+// Fails with the first bad line.
+pub fn parse(input: [u8]) -> List<Order> {
+  text = (input.strip_prefix("\u{feff}") else input).replace("\r\n", "\n")
+  var orders = List<Order>(), circuits = Set<Text>()
+  for index, untrimmed in text.split_in(line_ends) {
+    line = untrimmed.trim_chars(blanks)
+    if line.is_empty() or line.starts_with("#") { continue }
+
+    number = index + 1
+    order = order_of(line) catch problem { fail BadLine { number, problem } }
+    if not circuits.add(order.circuit) { fail BadLine { number, problem: :repeated_circuit } }
+    orders.push(order)
+  }
+
+  orders
+}
