@@ -159,7 +159,7 @@ spec fn no_slot_is_listed_twice(clashes: [Clash]) -> Bool {
   }
 }
 
-fn slot_of(holder: Holder) -> Slot {
+pub fn slot_of(holder: Holder) -> Slot {
   claim every slot: Slot { is_in(holder, slot) == (slot == result) }
 
   match holder.position {
@@ -168,7 +168,7 @@ fn slot_of(holder: Holder) -> Slot {
   }
 }
 
-fn place_of(holder: Holder) -> Place {
+pub fn place_of(holder: Holder) -> Place {
   claim every place: Place { is_at(holder, place) == (place == result) }
 
   Place { gateway: holder.gateway, slot: slot_of(holder) }
@@ -183,7 +183,7 @@ fn difference_of(ends: [Holder]) -> Difference? {
 }
 
 // Takes the holders of one place. Those with no name clash with a circuit, but not with each other.
-fn is_clash(holders: [Holder]) -> Bool { holders.any(holder => holder.name != holders[0].name) }
+pub fn is_clash(holders: [Holder]) -> Bool { holders.any(holder => holder.name != holders[0].name) }
 
 fn disagreements_in(holders: [Holder]) -> List<Disagreement> {
   claim lists_every_disagreement(result, holders) and lists_only_disagreements(result, holders)
