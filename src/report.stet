@@ -1,8 +1,9 @@
-// Writes the cross-connect sheet, and the lists of what was left off it.
+// Writes the cross-connect sheet with the lists of what was left off it, and the plan for orders.
 import printf
 import ./exports { Fault }
+import ./plan { Answer, Assignment, Refusal }
 import ./records { Field, Holder, Reason, Rejection, Source }
-import ./sheet { Clash, CrossConnect, Difference, Disagreement, Sheet }
+import ./sheet { Clash, CrossConnect, Difference, Disagreement, Place, Sheet }
 import ./slots { Address, Slot, Vc4 }
 
 table describe_difference(difference: Difference) -> Str {
@@ -39,6 +40,10 @@ fn describe_reason(reason: Reason) -> Str {
 
 fn describe_source(source: Source) -> Text {
   "{printf.replace_control_chars(source.file)}:{source.line}"
+}
+
+fn describe_rejection(rejection: Rejection) -> Text {
+  "{describe_source(rejection.source)}: {describe_reason(rejection.reason)}"
 }
 
 fn klm(address: Address) -> Text { "{address.k}-{address.l}-{address.m}" }
@@ -107,7 +112,7 @@ fn add_clashes(edit out: Text, clashes: [Clash]) {
 fn add_rejections(edit out: Text, rejections: [Rejection]) {
   out.add("\nRejected records: {rejections.size}\n")
   for rejection in rejections {
-    out.add("\n{describe_source(rejection.source)}: {describe_reason(rejection.reason)}\n")
+    out.add("\n{describe_rejection(rejection)}\n")
     out.add("  {printf.replace_control_chars(rejection.text)}\n")
   }
 }
@@ -118,5 +123,45 @@ pub fn text_of(sheet: Sheet, rejections: [Rejection]) -> Text {
   add_disagreements(edit out, sheet.disagreements)
   add_clashes(edit out, sheet.clashes)
   add_rejections(edit out, rejections)
+  out
+}
+
+table describe_refusal(refusal: Refusal) -> Str {
+  :unknown_gateway => "unknown gateway"
+  :different_slots => "its ends are in different slots"
+  :shared_slot     => "its slot is shared"
+  :outside_range   => "its slot is outside those VC-4s"
+  :no_free_slot    => "no free slot"
+}
+
+fn add_records(edit out: Text, circuit: Str, assignment: Assignment) {
+  Place { gateway, slot } = assignment.place
+  address = slot.address()
+  if assignment.needs_sdh {
+    out.add("SDH,{gateway},{circuit},{address.vc4},{klm(address)}\n")
+  }
+
+  if assignment.needs_sonet {
+    out.add("SONET,{gateway},{circuit},{slot.sts1},{slot.group},{slot.vt2}\n")
+  }
+}
+
+// A plan is itself an export, so every line that isn't a record to add has to be a comment.
+pub fn plan_of(answers: [Answer], rejections: [Rejection]) -> Text {
+  var out = ""
+  for answer in answers {
+    match answer.verdict {
+      :filled(assignments) => {
+        out.add("# {answer.circuit}: filled\n")
+        for assignment in assignments { add_records(edit out, answer.circuit, assignment) }
+      }
+      :refused(gateway, refusal) => {
+        out.add("# {answer.circuit}: refused at {gateway}: {describe_refusal(refusal)}\n")
+      }
+    }
+  }
+
+  out.add("# Rejected records: {rejections.size}\n")
+  for rejection in rejections { out.add("# {describe_rejection(rejection)}\n") }
   out
 }

@@ -137,3 +137,45 @@ test describe_reason {
   :unreadable(:bad_sonet_fields) => "expected SONET,gateway,circuit,STS-1,VT group,VT2"
   :unreadable(:number_too_large) => "a number is far too large"
 }
+
+expect plan_of([], []) == "# Rejected records: 0\n"
+
+test "a plan has a comment for each order, and the records that a filled one needs" {
+  slot = Slot { sts1: 5, group: 6, vt2: 3 }
+  assignments = [
+    Assignment { place: Place { gateway: "D", slot }, needs_sdh: true, needs_sonet: true },
+    Assignment { place: Place { gateway: "C", slot }, needs_sdh: false, needs_sonet: false },
+    Assignment { place: Place { gateway: "B", slot }, needs_sdh: false, needs_sonet: true },
+    Assignment { place: Place { gateway: "A", slot }, needs_sdh: true, needs_sonet: false },
+  ]
+
+  answers = [
+    Answer { circuit: "b", verdict: :refused("A", :no_free_slot) },
+    Answer { circuit: "a", verdict: :filled(assignments) },
+  ]
+
+  expect plan_of(answers, []) == """
+    # b: refused at A: no free slot
+    # a: filled
+    SDH,D,a,2,2-6-3
+    SONET,D,a,5,6,3
+    SONET,B,a,5,6,3
+    SDH,A,a,2,2-6-3
+    # Rejected records: 0
+
+    """
+}
+
+test "a file's name can't put a record in a plan" {
+  source = Source { file: "a{each("\n", "\r")}SDH,", line: 9 }
+  expect plan_of([], [Rejection { reason: :out_of_range(:l), text: "x", source }])
+    == "# Rejected records: 1\n# a\u{fffd}SDH,:9: L must be from 1 to 7\n"
+}
+
+test describe_refusal {
+  :unknown_gateway => "unknown gateway"
+  :different_slots => "its ends are in different slots"
+  :shared_slot     => "its slot is shared"
+  :outside_range   => "its slot is outside those VC-4s"
+  :no_free_slot    => "no free slot"
+}
