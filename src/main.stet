@@ -1,11 +1,14 @@
-// slotmap FOLDER
+// slotmap FOLDER [--assign]
 //
-// Prints the cross-connect sheet for the slot exports in a folder, and lists what doesn't fit.
+// Prints the cross-connect sheet for the slot exports in a folder, and lists what doesn't fit. With
+// --assign, it prints a plan for the orders on standard input instead.
 import cli
 import grants
 import io
 import system
 import ./exports { Exports, Reader, Record }
+import ./orders
+import ./plan
 import ./records { Holder, Records, Rejection, is_holder_of, is_rejection_of }
 import ./report
 import ./sheet { CrossConnect, Sheet }
@@ -13,6 +16,7 @@ import ./sheet { CrossConnect, Sheet }
 // Maps the circuits in a folder of SDH and SONET slot exports, and lists those that disagree.
 data Options {
   folder: cli.File,  // where the element managers drop their exports
+  assign: Bool,      // read orders from standard input, and print a plan in place of the sheet
 }
 
 Options is cli.Cli { folder as "FOLDER" }
@@ -106,6 +110,21 @@ fn stop(outcome: Outcome, message: Str) -> u8 {
   io.report(outcome.exit_code, "slotmap: {system.unquoted_line(message)}")
 }
 
+fn print_plan(records: Records) -> u8 {
+  input = io.read_stdin() catch e { return stop(:unreadable, "the orders can't be read: {e}") }
+  ordered = orders.parse(input) catch e {
+    return stop(:unreadable, "line {e.number} of the orders: {e.problem.message}")
+  }
+
+  answers = plan.answers_to(ordered, records.holders)
+  io.write_stdout(report.plan_of(answers, records.rejections)) catch e {
+    return stop(:output_lost, "the plan is incomplete: {e}")
+  }
+
+  is_clean = answers.all(answer => answer.verdict is :filled(_)) and records.rejections.is_empty()
+  if is_clean { Outcome.all_placed.exit_code } else { Outcome.some_listed.exit_code }
+}
+
 // No record was rejected, and every circuit is on the sheet.
 spec fn is_all_placed(read: Records) -> Bool {
   read.rejections.is_empty() and sheet.is_all_sound(read.holders)
@@ -170,6 +189,8 @@ fn main() -> u8 {
   records = read_exports(grants.readable(options.folder.path())) catch e {
     return stop(:unreadable, "{options.folder.text()}: {e.message}")
   }
+
+  if options.assign { return print_plan(records) }
 
   sheet = Sheet.of(records.holders)
   io.write_stdout(report.text_of(sheet, records.rejections)) catch e {

@@ -1,9 +1,9 @@
 // These tests run main with the real C module, on the folders in testdata/.
 import glue
-import system { FakeEnv, FakeLog, FakeStdout }
+import system { FakeEnv, FakeLog, FakeStdin, FakeStdout }
 import ./exports { Line, Record }
 
-with Env = FakeEnv.new(), Log = FakeLog.new(), Stdout = FakeStdout.new()
+with Env = FakeEnv.new(), Log = FakeLog.new(), Stdin = FakeStdin.new(""), Stdout = FakeStdout.new()
 
 fn run(folder: Str) -> u8 {
   Env.arguments = [folder]
@@ -68,4 +68,34 @@ test "no sheet is printed if an export is gone by the time it's opened" {
   Exports.list.answer_next([copy "sdh.csv".bytes, copy "vanished.csv".bytes])
   expect run("testdata/example") == 2 and Stdout.out == ""
   expect Log.lines == ["slotmap: testdata/example: vanished.csv: No such file or directory"]
+}
+
+fn assign(input: Str) -> u8 {
+  Env.arguments = ["testdata/example", "--assign"]
+  Stdin.input = copy input.bytes
+  main()
+}
+
+test "the README's plan" {
+  expect assign("ORDER,LON-NYC 003,NYC-1,1,4\nORDER,PAR-CHI 002,NYC-1,1,4\n") == 1
+  expect Stdout.out == """
+    # LON-NYC 003: filled
+    SDH,NYC-1,LON-NYC 003,1,1-1-2
+    SONET,NYC-1,LON-NYC 003,1,1,2
+    # PAR-CHI 002: refused at NYC-1: its ends are in different slots
+    # Rejected records: 1
+    # sdh.csv:6: L must be from 1 to 7
+
+    """
+}
+
+test "no plan is printed if an export can't be read, and that's reported before a bad order" {
+  Exports.next.answer_next(glue.LibraryError { message: "Input/output error" })
+  expect assign(each("ORDER,a,NYC-1,1,1", "x")) == 2 and Stdout.out == ""
+  expect Log.lines == ["slotmap: testdata/example: sdh.csv: Input/output error"]
+}
+
+test "a sheet doesn't wait for standard input" {
+  Stdin.stays_open = true
+  expect run("testdata/example") == 1
 }

@@ -98,3 +98,21 @@ expect_exit 0 "$(printf 'z\374rich')"
 code=0
 "$PROGRAM" clean > /dev/full 2> err || code=$?
 [ "$code" = 3 ] || { echo "a full disk: expected exit code 3, but got $code"; exit 1; }
+
+# Takes an exit code, a folder and a message, and checks that --assign stops with them.
+expect_no_plan() {
+  code=0
+  "$PROGRAM" "$2" --assign 2> err || code=$?
+  [ "$code" = "$1" ] || { echo "$3: expected exit code $1, but got $code" >&2; exit 1; }
+  expect_text err "$3" >&2
+}
+
+echo 'ORDER,b,GW,1,1' > orders
+{
+  expect_no_plan 2 missing 'No such file or directory' < orders
+  expect_no_plan 2 clean "the orders can't be read" < clean
+  expect_no_plan 2 clean "the orders can't be read" <&-
+} > out
+[ ! -s out ] || { echo "printed a plan: $(cat out)"; exit 1; }
+
+expect_no_plan 3 clean 'the plan is incomplete' < orders > /dev/full

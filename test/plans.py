@@ -1,0 +1,197 @@
+#!/usr/bin/env python3
+"""Runs the built program on the owner's examples of orders, and compares all that it prints."""
+import itertools
+import os
+import pathlib
+import subprocess
+
+
+def check(folder, sdh, sonet, orders, code, out="", err=""):
+    exports = {"sdh.csv": sdh.encode(), "sonet.csv": sonet.encode()}
+    os.mkdir(folder)
+    for name, export in exports.items():
+        pathlib.Path(folder, name).write_bytes(export)
+    command = [os.environ["PROGRAM"], folder, "--assign"]
+    run = subprocess.run(command, input=orders.encode(), capture_output=True, timeout=60)
+    assert run.stdout.decode() == out, f"{folder}: printed\n{run.stdout.decode()}"
+    assert (run.returncode, run.stderr.decode()) == (code, err), f"{folder}: {run}"
+    assert {file.name: file.read_bytes() for file in pathlib.Path(folder).iterdir()} == exports
+
+
+# A new circuit gets the first free slot, and orders are written as exports are.
+sdh = """\
+SDH,NYC-1,A,1,1-1-1
+SDH,NYC-1,B,1,1-1-3
+SDH,NYC-1,Half,9,1-1-1
+"""
+sonet = """\
+SONET,NYC-1,A,1,1,1
+SONET,NYC-1,B,1,1,3
+"""
+orders = (
+    "\ufeff# this week\r\n"
+    "ORDER,New 2,NYC-1,1,4\r\n"
+    "\r\n"
+    " ORDER , #Zürich 1 ,\tNYC-1 , 001 , 1\r\n"
+    "ORDER,Last,NYC-1,256,256"
+)
+check("new", sdh, sonet, orders, 0, """\
+# New 2: filled
+SDH,NYC-1,New 2,1,1-1-2
+SONET,NYC-1,New 2,1,1,2
+# #Zürich 1: filled
+SDH,NYC-1,#Zürich 1,1,1-2-1
+SONET,NYC-1,#Zürich 1,1,2,1
+# Last: filled
+SDH,NYC-1,Last,256,1-1-1
+SONET,NYC-1,Last,766,1,1
+# Rejected records: 0
+""")
+
+# A gap on the sheet isn't free if any record holds it.
+sdh = """\
+SDH,NYC-1,One end,2,1-1-1
+SDH,NYC-1,Split,2,1-1-2
+SDH,NYC-1,X,2,1-2-1
+SDH,NYC-1,,2,1-2-2
+SDH,NYC-1,N,1,4-2-3
+SDH,BOS-1,Elsewhere,2,1-2-3
+"""
+sonet = """\
+SONET,NYC-1,Split,4,1,3
+SONET,NYC-1,Y,4,2,1
+SONET,NYC-1,Far,4,3,1
+"""
+orders = """\
+ORDER,N,NYC-1,2,2
+ORDER,O,NYC-1,2,2
+"""
+check("held", sdh, sonet, orders, 1, """\
+# N: filled
+SDH,NYC-1,N,2,1-2-3
+SONET,NYC-1,N,4,2,3
+# O: filled
+SDH,NYC-1,O,2,1-3-2
+SONET,NYC-1,O,4,3,2
+# Rejected records: 2
+# sdh.csv:4: the gateway and the circuit must each have a name in printable UTF-8
+# sdh.csv:5: K must be from 1 to 3
+""")
+
+# A circuit keeps its slot, and only a network that lacks it needs a record.
+sdh = """\
+SDH,NYC-1,A,2,2-4-3
+SDH,NYC-1,A,2,2-4-3
+SDH,NYC-1,C,1,1-1-1
+SDH,BOS-1,D,1,1-1-1
+"""
+sonet = """\
+SONET,NYC-1,B,768,7,3
+SONET,NYC-1,C,1,1,1
+SONET,BOS-1,D,1,1,1
+"""
+orders = """\
+ORDER,A,NYC-1,1,2
+ORDER,B,NYC-1,256,256
+ORDER,C,NYC-1,1,256
+ORDER,D,NYC-1,1,1,BOS-1,1,1
+"""
+check("kept", sdh, sonet, orders, 0, """\
+# A: filled
+SONET,NYC-1,A,5,4,3
+# B: filled
+SDH,NYC-1,B,256,3-7-3
+# C: filled
+# D: filled
+SDH,NYC-1,D,1,1-1-2
+SONET,NYC-1,D,1,1,2
+# Rejected records: 0
+""")
+
+# An order is refused for the first reason that applies.
+sdh = """\
+SDH,NYC-1,Split,1,1-1-1
+SDH,NYC-1,Twice,1,1-2-1
+SDH,NYC-1,Twice,1,1-2-2
+SDH,NYC-1,Shared,1,1-1-1
+SDH,NYC-1,Under,1,2-1-1
+SDH,NYC-1,Out,3,1-1-1
+SDH,BOS-1,,1,1-1-1
+"""
+sonet = """\
+SONET,NYC-1,Split,1,1,2
+SONET,NYC-1,Under,2,1,1
+SONET,NYC-1,,2,1,1
+SONET,NYC-1,Out,7,1,1
+"""
+orders = """\
+ORDER,Typo,nyc-1,1,1
+ORDER,Boston,BOS-1,1,1
+ORDER,Split,NYC-1,5,5,AMS-1,1,1
+ORDER,Twice,NYC-1,1,1
+ORDER,Shared,NYC-1,5,5
+ORDER,Under,NYC-1,1,1
+ORDER,Out,NYC-1,1,2
+ORDER,Good,NYC-1,1,1
+"""
+check("refused", sdh, sonet, orders, 1, """\
+# Typo: refused at nyc-1: unknown gateway
+# Boston: refused at BOS-1: unknown gateway
+# Split: refused at NYC-1: its ends are in different slots
+# Twice: refused at NYC-1: its ends are in different slots
+# Shared: refused at NYC-1: its slot is shared
+# Under: refused at NYC-1: its slot is shared
+# Out: refused at NYC-1: its slot is outside those VC-4s
+# Good: filled
+SDH,NYC-1,Good,1,1-1-3
+SONET,NYC-1,Good,1,1,3
+# Rejected records: 2
+# sdh.csv:7: the gateway and the circuit must each have a name in printable UTF-8
+# sonet.csv:3: the gateway and the circuit must each have a name in printable UTF-8
+""")
+
+# VC-4 3 has two slots left, and a refused order takes none at its other gateway.
+used = [klm for klm in itertools.product((1, 2, 3), range(1, 8), (1, 2, 3))
+        if klm not in [(2, 1, 1), (3, 7, 3)]]
+sdh = "".join(f"SDH,NYC-1,3.{k}{l}{m},3,{k}-{l}-{m}\n" for k, l, m in used)
+sdh += "SDH,BOS-1,Old,1,1-1-1\n"
+sonet = "".join(f"SONET,NYC-1,3.{k}{l}{m},{6 + k},{l},{m}\n" for k, l, m in used)
+sonet += "SONET,BOS-1,Old,1,1,1\n"
+orders = """\
+ORDER,P,BOS-1,1,1,NYC-1,3,3
+ORDER,Q,NYC-1,3,3
+ORDER,R,BOS-1,1,1,NYC-1,3,3
+ORDER,S,NYC-1,3,4,BOS-1,1,1
+ORDER,3.111,NYC-1,3,3
+"""
+check("full", sdh, sonet, orders, 1, """\
+# P: filled
+SDH,BOS-1,P,1,1-1-2
+SONET,BOS-1,P,1,1,2
+SDH,NYC-1,P,3,2-1-1
+SONET,NYC-1,P,8,1,1
+# Q: filled
+SDH,NYC-1,Q,3,3-7-3
+SONET,NYC-1,Q,9,7,3
+# R: refused at NYC-1: no free slot
+# S: filled
+SDH,NYC-1,S,4,1-1-1
+SONET,NYC-1,S,10,1,1
+SDH,BOS-1,S,1,1-1-3
+SONET,BOS-1,S,1,1,3
+# 3.111: filled
+# Rejected records: 0
+""")
+
+# A bad line means no plan, and the first one is reported.
+sdh, sonet = "SDH,NYC-1,A,1,1-1-1\n", "SONET,NYC-1,A,1,1,1\n"
+orders = "ORDER,B,NYC-1,1,1\n# next\n\nORDER,C,NYC-1,2,1\nORDER,D,NYC-1,1,257\n"
+message = "slotmap: line 4 of the orders: the first VC-4 is above the last\n"
+check("backwards", sdh, sonet, orders, 2, err=message)
+
+orders = "ORDER,B,NYC-1,1,1\nORDER, B ,NYC-1,2,2\n"
+message = "slotmap: line 2 of the orders: an earlier order has the same circuit\n"
+check("repeated", sdh, sonet, orders, 2, err=message)
+
+# There may be no orders.
+check("no_orders", sdh, sonet, "", 0, "# Rejected records: 0\n")
