@@ -1,5 +1,5 @@
 // Reads the orders for new circuits. Their names, numbers and lines follow the exports' rules.
-import ./records
+import ./records { is_gateway_name, is_name }
 import ./slots { Vc4 }
 
 // A gateway that an ordered circuit crosses, and the VC-4s that it may use there.
@@ -19,12 +19,41 @@ pub table Problem  | message: Str {
 
 pub data BadLine { number: Int, problem: Problem }
 
+spec fn is_sound_crossing(crossing: Crossing) -> Bool {
+  is_gateway_name(crossing.gateway.bytes) and crossing.first <= crossing.last
+}
+
+// An export would accept the order's names, and it has one range for each of its gateways.
+spec fn is_sound(order: Order) -> Bool {
+  is_name(order.circuit.bytes)
+    and (every crossing in order.crossings { is_sound_crossing(crossing) })
+    and no_gateway_is_repeated(order.crossings)
+}
+
+pub spec fn no_gateway_is_repeated(crossings: [Crossing]) -> Bool {
+  every i, a in crossings {
+    every j, b in crossings {
+      if a.gateway == b.gateway { i == j }
+    }
+  }
+}
+
+pub spec fn are_sound(orders: [Order]) -> Bool {
+  every i, a in orders {
+    is_sound(a) and every j, b in orders {
+      if a.circuit == b.circuit { i == j }
+    }
+  }
+}
+
 const blanks = ascii_set(" \t")
 const line_ends = ascii_set("\r\n")
 
 fn vc4_of(field: [u8]) -> Vc4? { Vc4.of(try field.parse_digits(10)) }
 
 fn crossing_of(fields: [[u8]]) -> Crossing {
+  claim if succeeds { is_sound_crossing(result) }
+
   [name, from, to] = fields else fail Problem.bad_fields
   gateway = records.name_of(name) else fail Problem.bad_gateway
   if not name.is_ascii() { fail Problem.bad_gateway }
@@ -36,12 +65,17 @@ fn crossing_of(fields: [[u8]]) -> Crossing {
 }
 
 fn order_of(line: [u8]) -> Order {
+  claim if succeeds { is_sound(result) }
+
   fields = line.split(',').map(field => field.trim_chars(blanks))
   if fields.size < 5 or fields.size % 3 != 2 or fields[0] != "ORDER" { fail Problem.bad_fields }
   circuit = records.name_of(fields[1]) else fail Problem.bad_circuit
 
   var crossings = List<Crossing>(), gateways = Set<Text>()
   for three in fields[2..].chunks(3) {
+    invariant no_gateway_is_repeated(crossings)
+    invariant every done in crossings { is_sound_crossing(done) and gateways.has(done.gateway) }
+
     crossing = crossing_of(three)
     if not gateways.add(crossing.gateway) { fail Problem.repeated_gateway }
     crossings.push(crossing)
@@ -52,9 +86,14 @@ fn order_of(line: [u8]) -> Order {
 
 // Fails with the first bad line.
 pub fn parse(input: [u8]) -> List<Order> {
+  claim if succeeds { are_sound(result) }
+
   text = (input.strip_prefix("\u{feff}") else input).replace("\r\n", "\n")
   var orders = List<Order>(), circuits = Set<Text>()
   for index, untrimmed in text.split_in(line_ends) {
+    invariant are_sound(orders)
+    invariant every done in orders { circuits.has(done.circuit) }
+
     line = untrimmed.trim_chars(blanks)
     if line.is_empty() or line.starts_with("#") { continue }
 

@@ -49,13 +49,13 @@ spec fn is_printable(char: Char) -> Bool {
   }
 }
 
-spec fn is_name(bytes: [u8]) -> Bool {
+pub spec fn is_name(bytes: [u8]) -> Bool {
   bytes.size > 0
     and bytes.utf8() is some(text)
     and every char in text.chars.remaining() { is_printable(char) }
 }
 
-spec fn is_gateway_name(bytes: [u8]) -> Bool {
+pub spec fn is_gateway_name(bytes: [u8]) -> Bool {
   is_name(bytes) and every byte in bytes { 0x20 <= byte <= 0x7e }
 }
 
