@@ -1,8 +1,8 @@
 // Takes the orders in turn, and chooses a slot for each at every gateway that it crosses.
-import ./gateway { Gateway }
+import ./gateway { Gateway, comes_before }
 import ./orders { Crossing, Order }
 import ./records { Circuit, Holder }
-import ./sheet { Place, is_clash, place_of, slot_of }
+import ./sheet { Place, has_rival, is_at, is_clash, place_of, slot_of }
 import ./slots { Slot }
 
 // An ordered circuit's slot at one gateway, and which networks have to add a record of it.
@@ -12,49 +12,247 @@ pub type Refusal = unknown_gateway | different_slots | shared_slot | outside_ran
 pub type Verdict = filled(List<Assignment>) | refused(gateway: Text, refusal: Refusal)
 pub data Answer { circuit: Text, verdict: Verdict }
 
-// What the exports say, which no order changes.
-type Survey {
-  known_gateways: Set<Text>,
-  by_circuit: Map<Circuit?, List<Holder>>,
-  by_place: Map<Place, List<Holder>>,
+// The holder is an accepted record of this circuit at this gateway.
+spec fn is_end(holder: Holder, name: Str, gateway: Str) -> Bool {
+  holder.gateway == gateway and holder.name is some(own) and own == name
 }
 
-fn Survey.of(holders: [Holder]) -> Survey {
-  var known_gateways = Set<Text>()
-  for holder in holders {
-    if holder.name is not none { known_gateways.add(holder.gateway) }
-  }
+spec fn is_in_range(slot: Slot, crossing: Crossing) -> Bool {
+  crossing.first <= slot.address().vc4 <= crossing.last
+}
 
-  Survey {
-    known_gateways,
-    by_circuit: holders.group_by(holder => holder.circuit()),
-    by_place: holders.group_by(holder => place_of(holder)),
+// Only a filled order gets a slot.
+spec fn got(answer: Answer, place: Place) -> Bool {
+  answer.verdict is :filled(assignments) and any each in assignments { each.place == place }
+}
+
+spec fn is_free(place: Place, holders: [Holder], earlier: [Answer]) -> Bool {
+  (every holder in holders { not is_at(holder, place) })
+    and every answer in earlier { not got(answer, place) }
+}
+
+spec fn applies(
+  refusal: Refusal,
+  name: Str,
+  crossing: Crossing,
+  holders: [Holder],
+  earlier: [Answer],
+) -> Bool {
+  gateway = crossing.gateway
+  match refusal {
+    :unknown_gateway => every holder in holders { holder.gateway != gateway or holder.name is none }
+    :different_slots => any a in holders {
+      any b in holders {
+        is_end(a, name, gateway) and is_end(b, name, gateway) and slot_of(a) != slot_of(b)
+      }
+    }
+    :shared_slot => any end in holders { is_end(end, name, gateway) and has_rival(end, holders) }
+    :outside_range => any end in holders {
+      is_end(end, name, gateway) and not is_in_range(slot_of(end), crossing)
+    }
+    :no_free_slot => (every holder in holders { not is_end(holder, name, gateway) })
+      and every place: Place {
+        if place.gateway == gateway and is_in_range(place.slot, crossing) {
+          not is_free(place, holders, earlier)
+        }
+      }
+  }
+}
+
+spec fn is_first_reason(
+  refusal: Refusal,
+  name: Str,
+  crossing: Crossing,
+  holders: [Holder],
+  earlier: [Answer],
+) -> Bool {
+  applies(refusal, name, crossing, holders, earlier) and every other: Refusal {
+    if applies(other, name, crossing, holders, earlier) { Int(refusal) <= Int(other) }
+  }
+}
+
+spec fn has_no_reason(name: Str, crossing: Crossing, holders: [Holder], earlier: [Answer]) -> Bool {
+  every refusal: Refusal { not applies(refusal, name, crossing, holders, earlier) }
+}
+
+spec fn is_first_free(
+  place: Place,
+  crossing: Crossing,
+  holders: [Holder],
+  earlier: [Answer],
+) -> Bool {
+  is_free(place, holders, earlier) and every other: Place {
+    if other.gateway == place.gateway
+        and is_in_range(other.slot, crossing)
+        and is_free(other, holders, earlier) {
+      not comes_before(other.slot.address(), place.slot.address())
+    }
+  }
+}
+
+spec fn needs_what_it_lacks(assignment: Assignment, name: Str, holders: [Holder]) -> Bool {
+  gateway = assignment.place.gateway
+  has_sdh = any end in holders { is_end(end, name, gateway) and end.position is :sdh(_) }
+  has_sonet = any end in holders { is_end(end, name, gateway) and end.position is :sonet(_) }
+  assignment.needs_sdh != has_sdh and assignment.needs_sonet != has_sonet
+}
+
+// The circuit keeps its slot, or if it has none, gets the first that's free in its range.
+spec fn is_assignment_for(
+  assignment: Assignment,
+  name: Str,
+  crossing: Crossing,
+  holders: [Holder],
+  earlier: [Answer],
+) -> Bool {
+  place = assignment.place
+  place.gateway == crossing.gateway
+    and is_in_range(place.slot, crossing)
+    and has_no_reason(name, crossing, holders, earlier)
+    and needs_what_it_lacks(assignment, name, holders)
+    and if (any end in holders { is_end(end, name, place.gateway) }) {
+      every end in holders {
+        if is_end(end, name, place.gateway) { is_at(end, place) }
+      }
+    } else {
+      is_first_free(place, crossing, holders, earlier)
+    }
+}
+
+// The order is filled at all of its gateways, or refused at the first that has a reason.
+spec fn is_answer_to(answer: Answer, order: Order, holders: [Holder], earlier: [Answer]) -> Bool {
+  name = order.circuit
+  answer.circuit == name and match answer.verdict {
+    :filled(assignments) => assignments.size == order.crossings.size
+      and every at, assignment in assignments {
+        is_assignment_for(assignment, name, order.crossings[at], holders, earlier)
+      }
+    :refused(gateway, refusal) => any at, crossing in order.crossings {
+      crossing.gateway == gateway
+        and is_first_reason(refusal, name, crossing, holders, earlier)
+        and every passed in order.crossings[..at] { has_no_reason(name, passed, holders, earlier) }
+    }
+  }
+}
+
+pub spec fn is_plan_for(answers: [Answer], orders: [Order], holders: [Holder]) -> Bool {
+  answers.size == orders.size and every turn, answer in answers {
+    is_answer_to(answer, orders[turn], holders, answers[..turn])
   }
 }
 
 // The places that a record holds, or that an order has got.
 type Taken { gateways: Map<Text, Gateway> }
 
+spec fn Taken.has(self, place: Place) -> Bool {
+  @gateways.get(place.gateway) is some(gateway) and gateway.is_taken(place.slot.address())
+}
+
 fn Taken.add(edit self, place: Place) {
+  claim every other: Place { @has(other) == (other == place or (old self).has(other)) }
+
   @gateways.get_or_insert(place.gateway, Gateway.new()).occupy(place.slot.address())
 }
 
 fn Taken.of(holders: [Holder]) -> Taken {
+  claim every place: Place {
+    result.has(place) == any holder in holders { is_at(holder, place) }
+  }
+
   var taken = Taken { gateways: Map() }
-  for holder in holders { taken.add(place_of(holder)) }
+  for at, holder in holders {
+    invariant every place: Place {
+      taken.has(place) == any done in holders[..at] { is_at(done, place) }
+    }
+
+    taken.add(place_of(holder))
+  }
+
   taken
 }
 
-fn Taken.first_free(self, crossing: Crossing) -> Slot? {
+fn Taken.first_free(self, crossing: Crossing) -> Place? {
+  claim if result is some(found) {
+    found.gateway == crossing.gateway and is_in_range(found.slot, crossing) and not @has(found)
+  }
+
+  claim every other: Place {
+    if other.gateway == crossing.gateway and is_in_range(other.slot, crossing) and not @has(other) {
+      result is some(found) and not comes_before(other.slot.address(), found.slot.address())
+    }
+  }
+
   gateway = @gateways.get(crossing.gateway) else panic("a record names every known gateway")
-  (try gateway.first_free(crossing.first, crossing.last)).slot()
+  address = try gateway.first_free(crossing.first, crossing.last)
+  Place { gateway: crossing.gateway, slot: address.slot() }
 }
 
-// Takes the ends that a circuit already has at this gateway.
-fn kept_slot(survey: Survey, ends: [Holder], crossing: Crossing) -> Assignment {
+type Planner {
+  holders: [Holder],
+  known_gateways: Set<Text>,
+  by_circuit: Map<Circuit?, List<Holder>>,
+  by_place: Map<Place, List<Holder>>,
+  taken: Taken,
+  answers: List<Answer>,
+}
+  claim every gateway: Text {
+    @known_gateways.has(gateway)
+      == any holder in @holders { holder.gateway == gateway and holder.name is not none }
+  }
+  claim every holder in @holders {
+    @by_circuit.get(holder.circuit()) is some(ends) and ends.has(holder)
+  }
+  claim every circuit, ends in @by_circuit {
+    ends.size > 0 and every end in ends { @holders.has(end) and end.circuit() == circuit }
+  }
+  claim every holder in @holders {
+    @by_place.get(place_of(holder)) is some(rivals) and rivals.has(holder)
+  }
+  claim every place, rivals in @by_place {
+    every rival in rivals { @holders.has(rival) and place_of(rival) == place }
+  }
+  claim every place: Place { @taken.has(place) != is_free(place, @holders, @answers) }
+
+fn Planner.new(holders: [Holder]) -> Planner {
+  claim result.holders == holders and result.answers.is_empty()
+
+  var known_gateways = Set<Text>()
+  for at, holder in holders {
+    invariant every gateway: Text {
+      known_gateways.has(gateway)
+        == any done in holders[..at] { done.gateway == gateway and done.name is not none }
+    }
+
+    if holder.name is not none { known_gateways.add(holder.gateway) }
+  }
+
+  Planner {
+    holders,
+    known_gateways,
+    by_circuit: holders.group_by(holder => holder.circuit()),
+    by_place: holders.group_by(holder => place_of(holder)),
+    taken: Taken.of(holders),
+    answers: [],
+  }
+}
+
+fn Planner.assignment_at(self, name: Str, crossing: Crossing) -> Assignment {
+  claim if succeeds {
+    is_assignment_for(result, name, crossing, @holders, @answers)
+  }
+
+  claim if fails Refusal(refusal) { is_first_reason(refusal, name, crossing, @holders, @answers) }
+
+  gateway = crossing.gateway
+  if not @known_gateways.has(gateway) { fail Refusal.unknown_gateway }
+  ends = @by_circuit.get(Circuit { gateway, name }) else {
+    place = @taken.first_free(crossing) else fail Refusal.no_free_slot
+    return Assignment { place, needs_sdh: true, needs_sonet: true }
+  }
+
   place = place_of(ends[0])
   if ends.any(end => slot_of(end) != place.slot) { fail Refusal.different_slots }
-  if is_clash(survey.by_place[place]) { fail Refusal.shared_slot }
+  if is_clash(@by_place[place]) { fail Refusal.shared_slot }
   if not (crossing.first <= place.slot.address().vc4 <= crossing.last) {
     fail Refusal.outside_range
   }
@@ -66,42 +264,58 @@ fn kept_slot(survey: Survey, ends: [Holder], crossing: Crossing) -> Assignment {
   }
 }
 
-fn assignment_at(survey: Survey, taken: Taken, name: Str, crossing: Crossing) -> Assignment {
-  gateway = crossing.gateway
-  if not survey.known_gateways.has(gateway) { fail Refusal.unknown_gateway }
-  if survey.by_circuit.get(Circuit { gateway, name }) is some(ends) {
-    return kept_slot(survey, ends, crossing)
-  }
-
-  slot = taken.first_free(crossing) else fail Refusal.no_free_slot
-  Assignment { place: Place { gateway, slot }, needs_sdh: true, needs_sonet: true }
-}
-
 // This takes no slot, so there's nothing to give back if a later gateway refuses the order.
-fn verdict_on(survey: Survey, taken: Taken, order: Order) -> Verdict {
+fn Planner.answer_to(self, order: Order) -> Answer {
+  claim is_answer_to(result, order, @holders, @answers)
+
   var assignments = List<Assignment>()
-  for crossing in order.crossings {
-    assignment = assignment_at(survey, taken, order.circuit, crossing) catch refusal {
-      return :refused(crossing.gateway, refusal)
+  for at, crossing in order.crossings {
+    invariant assignments.size == at
+    invariant every i, done in assignments {
+      is_assignment_for(done, order.circuit, order.crossings[i], @holders, @answers)
+    }
+
+    assignment = @assignment_at(order.circuit, crossing) catch refusal {
+      return Answer { circuit: order.circuit, verdict: :refused(crossing.gateway, refusal) }
     }
 
     assignments.push(assignment)
   }
 
-  :filled(assignments)
+  Answer { circuit: order.circuit, verdict: :filled(assignments) }
+}
+
+fn Taken.add_all(edit self, assignments: [Assignment]) {
+  claim every place: Place {
+    @has(place) == ((old self).has(place) or any each in assignments { each.place == place })
+  }
+
+  for at, assignment in assignments {
+    invariant every place: Place {
+      @has(place)
+        == ((old self).has(place) or any done in assignments[..at] { done.place == place })
+    }
+
+    @add(assignment.place)
+  }
+}
+
+fn Planner.add(edit self, take answer: Answer) {
+  claim @answers == old @answers + [answer] and @holders == old @holders
+
+  if answer.verdict is :filled(assignments) { @taken.add_all(assignments) }
+  @answers.push(answer)
 }
 
 pub fn answers_to(orders: [Order], holders: [Holder]) -> List<Answer> {
-  survey = Survey.of(holders)
-  var taken = Taken.of(holders), answers = List<Answer>()
-  for order in orders {
-    verdict = verdict_on(survey, taken, order)
-    if verdict is :filled(assignments) {
-      for assignment in assignments { taken.add(assignment.place) }
-    }
+  claim is_plan_for(result, orders, holders)
 
-    answers.push(Answer { circuit: order.circuit, verdict })
+  var planner = Planner.new(holders)
+  for turn, order in orders {
+    invariant planner.holders == holders and is_plan_for(planner.answers, orders[..turn], holders)
+
+    planner.add(planner.answer_to(order))
   }
 
-  answers
+  planner.answers
 }

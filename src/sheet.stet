@@ -29,7 +29,7 @@ spec fn no_slot_is_shared(rows: [CrossConnect]) -> Bool {
 }
 
 // Says whether a holder is in this slot, in the words of its own network.
-spec fn is_in(holder: Holder, slot: Slot) -> Bool {
+pub spec fn is_in(holder: Holder, slot: Slot) -> Bool {
   match holder.position {
     :sdh(address) => address == slot.address()
     :sonet(named) => named == slot
@@ -60,7 +60,7 @@ pub spec fn is_all_sound(holders: [Holder]) -> Bool {
   }
 }
 
-spec fn is_at(holder: Holder, place: Place) -> Bool {
+pub spec fn is_at(holder: Holder, place: Place) -> Bool {
   holder.gateway == place.gateway and is_in(holder, place.slot)
 }
 
@@ -126,7 +126,7 @@ spec fn no_circuit_is_listed_twice(entries: [Disagreement]) -> Bool {
 }
 
 // The holder is a circuit's end, and something else holds its slot too.
-spec fn has_rival(holder: Holder, holders: [Holder]) -> Bool {
+pub spec fn has_rival(holder: Holder, holders: [Holder]) -> Bool {
   holder.circuit() is some(circuit) and not is_alone(holders, circuit, slot_of(holder))
 }
 
