@@ -111,6 +111,37 @@ fn stop(outcome: Outcome, message: Str) -> u8 {
 }
 
 fn print_plan(records: Records) -> u8 {
+  // The only plan that's printed is the one for these records and all of the orders.
+  claim io.write_stdout.calls.size <= 1
+  claim before io.write_stdout(printed) {
+    any io.read_stdin(_) returned given {
+      any orders.parse(parsed) returned read {
+        answers = plan.answers_to(read, records.holders)
+        parsed == given
+          and orders.are_sound(read)
+          and plan.is_plan_for(answers, read, records.holders)
+          and printed == report.plan_of(answers, records.rejections).bytes
+      }
+    }
+  }
+
+  claim if io.read_stdin failed _ or orders.parse failed _ {
+    result == 2 and io.write_stdout never called
+  } else {
+    io.write_stdout called
+  }
+
+  claim if io.write_stdout failed _ { result == 3 }
+  claim if io.write_stdout returned _ {
+    every orders.parse(_) returned read {
+      is_refused = any answer in plan.answers_to(read, records.holders) {
+        answer.verdict is :refused(_, _)
+      }
+
+      result == if is_refused or records.rejections.size > 0 { 1 } else { 0 }
+    }
+  }
+
   input = io.read_stdin() catch e { return stop(:unreadable, "the orders can't be read: {e}") }
   ordered = orders.parse(input) catch e {
     return stop(:unreadable, "line {e.number} of the orders: {e.problem.message}")
@@ -148,26 +179,30 @@ spec fn is_uncontested(row: CrossConnect) -> Bool {
   }
 }
 
+spec fn wants_plan() -> Bool {
+  any cli.read<Options> returned options { options.assign }
+}
+
 fn main() -> u8 {
   // The only sheet that's printed is the one for all of the exports.
   claim never uses Stdout except [io.write_stdout, cli.read, cli.report]
   claim io.write_stdout.calls.size <= 1
   claim before io.write_stdout(printed) {
-    any read_exports(_) returned read {
+    wants_plan() or any read_exports(_) returned read {
       printed == report.text_of(Sheet.of(read.holders), read.rejections).bytes
     }
   }
 
   // An engineer is never sent to a slot that may carry another circuit.
   claim before io.write_stdout(_) {
-    every read_exports(_) returned read {
+    wants_plan() or every read_exports(_) returned read {
       every row in Sheet.of(read.holders).cross_connects { is_uncontested(row) }
     }
   }
 
   // Nor can one gateway pass for two, by a character that's invisible or looks like another.
   claim before io.write_stdout(_) {
-    every read_exports(_) returned read {
+    wants_plan() or every read_exports(_) returned read {
       every row in Sheet.of(read.holders).cross_connects {
         every byte in row.circuit.gateway.bytes { 0x20 <= byte <= 0x7e }
       }
@@ -177,13 +212,23 @@ fn main() -> u8 {
   // These are README.md's exit codes, written out so that a slip in Outcome would show.
   claim if read_exports failed _ { result == 2 }
   claim if io.write_stdout failed _ { result == 3 }
-  claim not read_exports returned _ or io.write_stdout called
+  claim wants_plan() or not read_exports returned _ or io.write_stdout called
   claim cli.read failed _ or read_exports called
-  claim if io.write_stdout returned _ {
+  claim if io.write_stdout returned _ and not wants_plan() {
     every read_exports(_) returned read {
       result == if is_all_placed(read) { 0 } else { 1 }
     }
   }
+
+  // With --assign, the plan for all of the exports takes the sheet's place.
+  claim before print_plan(planned) {
+    wants_plan() and any read_exports(_) returned read { planned == read }
+  }
+
+  claim not wants_plan() or report.text_of never called
+  claim not wants_plan()
+    or not read_exports returned _
+    or any print_plan(_) returned code { result == code }
 
   options = cli.read<Options>("slotmap") catch e { return cli.report(e) }
   records = read_exports(grants.readable(options.folder.path())) catch e {
@@ -193,6 +238,15 @@ fn main() -> u8 {
   if options.assign { return print_plan(records) }
 
   sheet = Sheet.of(records.holders)
+  prove every row in sheet.cross_connects {
+    any holder in records.holders { holder.circuit() == row.circuit }
+  }
+
+  prove every row in sheet.cross_connects { is_uncontested(row) }
+  prove every row in sheet.cross_connects {
+    every byte in row.circuit.gateway.bytes { 0x20 <= byte <= 0x7e }
+  }
+
   io.write_stdout(report.text_of(sheet, records.rejections)) catch e {
     return stop(:output_lost, "the sheet is incomplete: {e}")
   }

@@ -1,8 +1,12 @@
 // Takes the orders in turn, and chooses a slot for each at every gateway that it crosses.
+part plan_added
+
 import ./gateway { Gateway, comes_before }
-import ./orders { Crossing, Order }
+import ./orders { Crossing, Order, are_sound }
 import ./records { Circuit, Holder }
-import ./sheet { Place, has_rival, is_at, is_clash, place_of, slot_of }
+import ./sheet {
+  CrossConnect, Place, Sheet, agrees, has_rival, is_alone, is_at, is_clash, place_of, slot_of,
+}
 import ./slots { Slot }
 
 // An ordered circuit's slot at one gateway, and which networks have to add a record of it.

@@ -37,7 +37,7 @@ pub spec fn is_in(holder: Holder, slot: Slot) -> Bool {
 }
 
 // Both networks have the circuit in this slot, and neither has it in another.
-spec fn agrees(holders: [Holder], circuit: Circuit, slot: Slot) -> Bool {
+pub spec fn agrees(holders: [Holder], circuit: Circuit, slot: Slot) -> Bool {
   (any holder in holders { holder.circuit() == circuit and holder.position is :sdh(_) })
     and (any holder in holders { holder.circuit() == circuit and holder.position is :sonet(_) })
     and every holder in holders {
@@ -46,7 +46,7 @@ spec fn agrees(holders: [Holder], circuit: Circuit, slot: Slot) -> Bool {
 }
 
 // At the circuit's gateway, nothing holds this slot but the circuit's own ends.
-spec fn is_alone(holders: [Holder], circuit: Circuit, slot: Slot) -> Bool {
+pub spec fn is_alone(holders: [Holder], circuit: Circuit, slot: Slot) -> Bool {
   every holder in holders {
     if holder.gateway == circuit.gateway and is_in(holder, slot) { holder.circuit() == circuit }
   }

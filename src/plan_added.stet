@@ -1,0 +1,282 @@
+// Proves what happens to the sheet when a plan's records are added to the exports.
+part of plan
+
+spec fn assignments_of(answer: Answer) -> [Assignment] {
+  if answer.verdict is :filled(assignments) { assignments } else { [] }
+}
+
+// The holder is a record that the plan has for this assignment, in any file and on any line.
+spec fn is_record_of(holder: Holder, name: Str, assignment: Assignment) -> Bool {
+  is_end(holder, name, assignment.place.gateway)
+    and is_at(holder, assignment.place)
+    and if holder.position is :sdh(_) { assignment.needs_sdh } else { assignment.needs_sonet }
+}
+
+spec fn is_planned(holder: Holder, answers: [Answer]) -> Bool {
+  any answer in answers {
+    any each in assignments_of(answer) { is_record_of(holder, answer.circuit, each) }
+  }
+}
+
+spec fn has_records_of(holders: [Holder], name: Str, assignment: Assignment) -> Bool {
+  has_sdh = any holder in holders {
+    is_record_of(holder, name, assignment) and holder.position is :sdh(_)
+  }
+
+  has_sonet = any holder in holders {
+    is_record_of(holder, name, assignment) and holder.position is :sonet(_)
+  }
+
+  (has_sdh or not assignment.needs_sdh) and (has_sonet or not assignment.needs_sonet)
+}
+
+// `merged` has the old records and the plan's, in any order, and no others.
+spec fn is_merger(merged: [Holder], holders: [Holder], answers: [Answer]) -> Bool {
+  (every holder in holders { merged.has(holder) })
+    and (every holder in merged { holders.has(holder) or is_planned(holder, answers) })
+    and every answer in answers {
+      every each in assignments_of(answer) { has_records_of(merged, answer.circuit, each) }
+    }
+}
+
+// Each of the public proofs below starts from this. print_plan, in main.stet, shows that the first
+// two parts are true of any plan that it prints.
+spec fn adds_plan(merged: [Holder], holders: [Holder], orders: [Order], answers: [Answer]) -> Bool {
+  are_sound(orders)
+    and is_plan_for(answers, orders, holders)
+    and is_merger(merged, holders, answers)
+}
+
+// The circuit's old records at that gateway are all in the place, and no other record is.
+spec fn fits(assignment: Assignment, name: Str, holders: [Holder]) -> Bool {
+  needs_what_it_lacks(assignment, name, holders) and every holder in holders {
+    is_end(holder, name, assignment.place.gateway) == is_at(holder, assignment.place)
+  }
+}
+
+spec fn all_fit(answers: [Answer], holders: [Holder]) -> Bool {
+  every answer in answers {
+    every each in assignments_of(answer) { fits(each, answer.circuit, holders) }
+  }
+}
+
+// No place goes to two circuits, and no circuit gets two places at a gateway.
+spec fn is_one_to_one(answers: [Answer]) -> Bool {
+  every one in answers {
+    every other in answers {
+      every a in assignments_of(one) {
+        every b in assignments_of(other) {
+          if a.place.gateway == b.place.gateway {
+            (one.circuit == other.circuit) == (a.place.slot == b.place.slot)
+          }
+        }
+      }
+    }
+  }
+}
+
+proof fn an_assignment_fits(
+  assignment: Assignment,
+  name: Str,
+  crossing: Crossing,
+  holders: [Holder],
+  earlier: [Answer],
+) {
+  require is_assignment_for(assignment, name, crossing, holders, earlier)
+  claim fits(assignment, name, holders)
+
+  prove not applies(:shared_slot, name, crossing, holders, earlier)
+}
+
+proof fn a_plan_fits(answers: [Answer], orders: [Order], holders: [Holder]) {
+  require is_plan_for(answers, orders, holders)
+  claim all_fit(answers, holders)
+
+  prove every turn, answer in answers {
+    every at, each in assignments_of(answer) { fits(each, answer.circuit, holders) }
+  } by {
+    prove is_answer_to(answer, orders[turn], holders, answers[..turn])
+    an_assignment_fits(each, answer.circuit, orders[turn].crossings[at], holders, answers[..turn])
+  }
+}
+
+proof fn a_plan_is_one_to_one(answers: [Answer], orders: [Order], holders: [Holder]) {
+  require are_sound(orders), is_plan_for(answers, orders, holders), all_fit(answers, holders)
+  claim is_one_to_one(answers)
+
+  prove every i, one in answers {
+    every j, other in answers {
+      if one.circuit == other.circuit { i == j }
+    }
+  }
+
+  prove every answer in answers {
+    every i, a in assignments_of(answer) {
+      every j, b in assignments_of(answer) {
+        if a.place.gateway == b.place.gateway { i == j }
+      }
+    }
+  }
+
+  prove every turn, answer in answers {
+    every each in assignments_of(answer) {
+      (any end in holders { is_end(end, answer.circuit, each.place.gateway) })
+        or every i in 0..turn { not got(answers[i], each.place) }
+    }
+  }
+
+  prove every turn, answer in answers {
+    every i in 0..turn {
+      every a in assignments_of(answer) {
+        every b in assignments_of(answers[i]) { a.place != b.place }
+      }
+    }
+  }
+}
+
+// Both networks have the circuit in that place alone, and nothing else holds it.
+spec fn is_built(assignment: Assignment, name: Str, holders: [Holder]) -> Bool {
+  circuit = Circuit { gateway: assignment.place.gateway, name }
+  agrees(holders, circuit, assignment.place.slot)
+    and is_alone(holders, circuit, assignment.place.slot)
+}
+
+spec fn all_built(answers: [Answer], holders: [Holder]) -> Bool {
+  every answer in answers {
+    every each in assignments_of(answer) { is_built(each, answer.circuit, holders) }
+  }
+}
+
+proof fn a_merger_builds_the_plan(merged: [Holder], holders: [Holder], answers: [Answer]) {
+  require is_merger(merged, holders, answers), all_fit(answers, holders), is_one_to_one(answers)
+  claim all_built(answers, merged)
+
+  prove every answer in answers {
+    every each in assignments_of(answer) { is_built(each, answer.circuit, merged) }
+  } by {
+    prove fits(each, answer.circuit, holders) and has_records_of(merged, answer.circuit, each)
+    prove every holder in merged {
+      is_end(holder, answer.circuit, each.place.gateway) == is_at(holder, each.place)
+    }
+  }
+}
+
+spec fn is_placed(holder: Holder, holders: [Holder]) -> Bool {
+  holder.circuit() is some(circuit)
+    and agrees(holders, circuit, slot_of(holder))
+    and is_alone(holders, circuit, slot_of(holder))
+}
+
+// No record is lost, and every new one belongs on the sheet.
+spec fn adds_only_placed(merged: [Holder], holders: [Holder]) -> Bool {
+  (every holder in holders { merged.has(holder) })
+    and every holder in merged { holders.has(holder) or is_placed(holder, merged) }
+}
+
+proof fn a_built_plan_is_placed(merged: [Holder], holders: [Holder], answers: [Answer]) {
+  require is_merger(merged, holders, answers), all_built(answers, merged)
+  claim adds_only_placed(merged, holders)
+}
+
+proof fn a_plan_is_built(merged: [Holder], holders: [Holder], orders: [Order], answers: [Answer]) {
+  require adds_plan(merged, holders, orders, answers)
+  claim all_built(answers, merged) and adds_only_placed(merged, holders)
+
+  a_plan_fits(answers, orders, holders)
+  a_plan_is_one_to_one(answers, orders, holders)
+  a_merger_builds_the_plan(merged, holders, answers)
+  a_built_plan_is_placed(merged, holders, answers)
+}
+
+pub proof fn filled_orders_are_on_the_sheet(
+  merged: [Holder],
+  holders: [Holder],
+  orders: [Order],
+  answers: [Answer],
+) {
+  require adds_plan(merged, holders, orders, answers)
+  claim every turn, order in orders {
+    if answers[turn].verdict is :filled(_) {
+      every crossing in order.crossings {
+        any row in Sheet.of(merged).cross_connects {
+          row.circuit.gateway == crossing.gateway
+            and row.circuit.name == order.circuit
+            and crossing.first <= row.slot.address().vc4 <= crossing.last
+        }
+      }
+    }
+  }
+
+  a_plan_is_built(merged, holders, orders, answers)
+  prove every answer in answers {
+    every each in assignments_of(answer) {
+      Sheet.of(merged).cross_connects.has(CrossConnect {
+        circuit: Circuit { gateway: each.place.gateway, name: answer.circuit },
+        slot: each.place.slot,
+      })
+    }
+  } by {
+    prove is_built(each, answer.circuit, merged)
+  }
+}
+
+pub proof fn no_row_is_moved_or_lost(
+  merged: [Holder],
+  holders: [Holder],
+  orders: [Order],
+  answers: [Answer],
+) {
+  require adds_plan(merged, holders, orders, answers)
+  claim every row in Sheet.of(holders).cross_connects {
+    Sheet.of(merged).cross_connects.has(row)
+  } by {
+    a_plan_is_built(merged, holders, orders, answers)
+    prove agrees(holders, row.circuit, row.slot) and is_alone(holders, row.circuit, row.slot)
+    prove agrees(merged, row.circuit, row.slot)
+    prove is_alone(merged, row.circuit, row.slot)
+  }
+}
+
+// The list has no new entry, and no new record under an old one.
+pub proof fn no_disagreement_is_added(
+  merged: [Holder],
+  holders: [Holder],
+  orders: [Order],
+  answers: [Answer],
+) {
+  require adds_plan(merged, holders, orders, answers)
+  claim every entry in Sheet.of(merged).disagreements {
+    (every end in entry.ends { holders.has(end) })
+      and any known in Sheet.of(holders).disagreements { known.circuit == entry.circuit }
+  } by {
+    a_plan_is_built(merged, holders, orders, answers)
+    prove every slot: Slot { not agrees(merged, entry.circuit, slot) }
+    prove every end in merged {
+      if end.circuit() == entry.circuit { holders.has(end) }
+    }
+
+    prove every slot: Slot { not agrees(holders, entry.circuit, slot) }
+    prove any end in holders { end.circuit() == entry.circuit }
+  }
+}
+
+pub proof fn no_clash_is_added(
+  merged: [Holder],
+  holders: [Holder],
+  orders: [Order],
+  answers: [Answer],
+) {
+  require adds_plan(merged, holders, orders, answers)
+  claim every clash in Sheet.of(merged).clashes {
+    (every holder in clash.holders { holders.has(holder) })
+      and any known in Sheet.of(holders).clashes { known.place == clash.place }
+  } by {
+    a_plan_is_built(merged, holders, orders, answers)
+    prove any holder in merged { is_at(holder, clash.place) and has_rival(holder, merged) }
+    prove every holder in merged {
+      if is_at(holder, clash.place) { holders.has(holder) }
+    }
+
+    prove any holder in holders { is_at(holder, clash.place) and has_rival(holder, holders) }
+  }
+}
