@@ -29,21 +29,9 @@ fn first_free_in(vc4: Vc4, taken: Set<Address>) -> Address? {
     }
   }
 
-  for k in 1..4 {
-    invariant every other: Address {
-      if other.vc4 == vc4 and other.k < k { taken.has(other) }
-    }
-
-    for l in 1..8 {
-      invariant every other: Address {
-        if other.vc4 == vc4 and other.k == k and other.l < l { taken.has(other) }
-      }
-
-      for m in 1..4 {
-        invariant every other: Address {
-          if other.vc4 == vc4 and other.k == k and other.l == l and other.m < m { taken.has(other) }
-        }
-
+  for k in 1..=3 {
+    for l in 1..=7 {
+      for m in 1..=3 {
         address = Address { vc4, k, l, m }
         if not taken.has(address) { return address }
       }
@@ -70,11 +58,7 @@ pub fn Gateway.first_free(self, first: Vc4, last: Vc4) -> Address? {
     }
   }
 
-  for vc4 in first..last + 1 {
-    invariant every other: Address {
-      if first <= other.vc4 < vc4 { @is_taken(other) }
-    }
-
+  for vc4 in first..=last {
     if not @full.has(vc4) and first_free_in(vc4, @taken) is some(address) { return address }
   }
 

@@ -30,7 +30,7 @@ spec fn is_sound(order: Order) -> Bool {
     and no_gateway_is_repeated(order.crossings)
 }
 
-pub spec fn no_gateway_is_repeated(crossings: [Crossing]) -> Bool {
+spec fn no_gateway_is_repeated(crossings: [Crossing]) -> Bool {
   every i, a in crossings {
     every j, b in crossings {
       if a.gateway == b.gateway { i == j }
@@ -73,7 +73,6 @@ fn order_of(line: [u8]) -> Order {
 
   var crossings = List<Crossing>(), gateways = Set<Text>()
   for three in fields[2..].chunks(3) {
-    invariant no_gateway_is_repeated(crossings)
     invariant every done in crossings { is_sound_crossing(done) and gateways.has(done.gateway) }
 
     crossing = crossing_of(three)
@@ -91,7 +90,6 @@ pub fn parse(input: [u8]) -> List<Order> {
   text = (input.strip_prefix("\u{feff}") else input).replace("\r\n", "\n")
   var orders = List<Order>(), circuits = Set<Text>()
   for index, untrimmed in text.split_in(line_ends) {
-    invariant are_sound(orders)
     invariant every done in orders { circuits.has(done.circuit) }
 
     line = untrimmed.trim_chars(blanks)

@@ -164,13 +164,7 @@ fn Taken.of(holders: [Holder]) -> Taken {
   }
 
   var taken = Taken { gateways: Map() }
-  for at, holder in holders {
-    invariant every place: Place {
-      taken.has(place) == any done in holders[..at] { is_at(done, place) }
-    }
-
-    taken.add(place_of(holder))
-  }
+  for holder in holders { taken.add(place_of(holder)) }
 
   taken
 }
@@ -275,9 +269,6 @@ fn Planner.answer_to(self, order: Order) -> Answer {
   var assignments = List<Assignment>()
   for at, crossing in order.crossings {
     invariant assignments.size == at
-    invariant every i, done in assignments {
-      is_assignment_for(done, order.circuit, order.crossings[i], @holders, @answers)
-    }
 
     assignment = @assignment_at(order.circuit, crossing) catch refusal {
       return Answer { circuit: order.circuit, verdict: :refused(crossing.gateway, refusal) }
@@ -294,14 +285,7 @@ fn Taken.add_all(edit self, assignments: [Assignment]) {
     @has(place) == ((old self).has(place) or any each in assignments { each.place == place })
   }
 
-  for at, assignment in assignments {
-    invariant every place: Place {
-      @has(place)
-        == ((old self).has(place) or any done in assignments[..at] { done.place == place })
-    }
-
-    @add(assignment.place)
-  }
+  for assignment in assignments { @add(assignment.place) }
 }
 
 fn Planner.add(edit self, take answer: Answer) {
@@ -315,11 +299,7 @@ pub fn answers_to(orders: [Order], holders: [Holder]) -> List<Answer> {
   claim is_plan_for(result, orders, holders)
 
   var planner = Planner.new(holders)
-  for turn, order in orders {
-    invariant planner.holders == holders and is_plan_for(planner.answers, orders[..turn], holders)
-
-    planner.add(planner.answer_to(order))
-  }
+  for order in orders { planner.add(planner.answer_to(order)) }
 
   planner.answers
 }

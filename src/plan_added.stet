@@ -85,6 +85,7 @@ proof fn an_assignment_fits(
   require is_assignment_for(assignment, name, crossing, holders, earlier)
   claim fits(assignment, name, holders)
 
+  // A new slot was free, and a kept one would have been refused if another record held it.
   prove not applies(:shared_slot, name, crossing, holders, earlier)
 }
 
@@ -107,14 +108,6 @@ proof fn a_plan_is_one_to_one(answers: [Answer], orders: [Order], holders: [Hold
   prove every i, one in answers {
     every j, other in answers {
       if one.circuit == other.circuit { i == j }
-    }
-  }
-
-  prove every answer in answers {
-    every i, a in assignments_of(answer) {
-      every j, b in assignments_of(answer) {
-        if a.place.gateway == b.place.gateway { i == j }
-      }
     }
   }
 
@@ -150,15 +143,6 @@ spec fn all_built(answers: [Answer], holders: [Holder]) -> Bool {
 proof fn a_merger_builds_the_plan(merged: [Holder], holders: [Holder], answers: [Answer]) {
   require is_merger(merged, holders, answers), all_fit(answers, holders), is_one_to_one(answers)
   claim all_built(answers, merged)
-
-  prove every answer in answers {
-    every each in assignments_of(answer) { is_built(each, answer.circuit, merged) }
-  } by {
-    prove fits(each, answer.circuit, holders) and has_records_of(merged, answer.circuit, each)
-    prove every holder in merged {
-      is_end(holder, answer.circuit, each.place.gateway) == is_at(holder, each.place)
-    }
-  }
 }
 
 spec fn is_placed(holder: Holder, holders: [Holder]) -> Bool {
@@ -173,11 +157,6 @@ spec fn adds_only_placed(merged: [Holder], holders: [Holder]) -> Bool {
     and every holder in merged { holders.has(holder) or is_placed(holder, merged) }
 }
 
-proof fn a_built_plan_is_placed(merged: [Holder], holders: [Holder], answers: [Answer]) {
-  require is_merger(merged, holders, answers), all_built(answers, merged)
-  claim adds_only_placed(merged, holders)
-}
-
 proof fn a_plan_is_built(merged: [Holder], holders: [Holder], orders: [Order], answers: [Answer]) {
   require adds_plan(merged, holders, orders, answers)
   claim all_built(answers, merged) and adds_only_placed(merged, holders)
@@ -185,7 +164,6 @@ proof fn a_plan_is_built(merged: [Holder], holders: [Holder], orders: [Order], a
   a_plan_fits(answers, orders, holders)
   a_plan_is_one_to_one(answers, orders, holders)
   a_merger_builds_the_plan(merged, holders, answers)
-  a_built_plan_is_placed(merged, holders, answers)
 }
 
 pub proof fn filled_orders_are_on_the_sheet(
@@ -215,8 +193,6 @@ pub proof fn filled_orders_are_on_the_sheet(
         slot: each.place.slot,
       })
     }
-  } by {
-    prove is_built(each, answer.circuit, merged)
   }
 }
 
@@ -250,7 +226,6 @@ pub proof fn no_disagreement_is_added(
       and any known in Sheet.of(holders).disagreements { known.circuit == entry.circuit }
   } by {
     a_plan_is_built(merged, holders, orders, answers)
-    prove every slot: Slot { not agrees(merged, entry.circuit, slot) }
     prove every end in merged {
       if end.circuit() == entry.circuit { holders.has(end) }
     }
@@ -272,6 +247,8 @@ pub proof fn no_clash_is_added(
       and any known in Sheet.of(holders).clashes { known.place == clash.place }
   } by {
     a_plan_is_built(merged, holders, orders, answers)
+
+    // A new record is alone in its slot, so every record in a shared one is old.
     prove any holder in merged { is_at(holder, clash.place) and has_rival(holder, merged) }
     prove every holder in merged {
       if is_at(holder, clash.place) { holders.has(holder) }

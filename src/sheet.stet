@@ -29,7 +29,7 @@ spec fn no_slot_is_shared(rows: [CrossConnect]) -> Bool {
 }
 
 // Says whether a holder is in this slot, in the words of its own network.
-pub spec fn is_in(holder: Holder, slot: Slot) -> Bool {
+spec fn is_in(holder: Holder, slot: Slot) -> Bool {
   match holder.position {
     :sdh(address) => address == slot.address()
     :sonet(named) => named == slot
