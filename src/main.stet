@@ -225,6 +225,7 @@ fn main() -> u8 {
     wants_plan() and any read_exports(_) returned read { planned == read }
   }
 
+  claim read_exports returned _ or io.write_stdout never called
   claim not wants_plan() or report.text_of never called
   claim not wants_plan()
     or not read_exports returned _
