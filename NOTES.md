@@ -35,5 +35,5 @@ There are none.
 - A line of the orders is bad if it breaks those rules, has a range that's backwards or outside 1 to 256, names a gateway twice, or names an earlier order's circuit. Only the first bad line is reported, and every line is counted, even a blank one or a comment.
 - The exports are read before the orders, so if both are at fault, it's the exports that are reported.
 - A slot is free if no record holds it and no earlier order got it. The first is the lowest by VC-4, then K, L and M.
-- An order is refused at the first of its gateways, as written, that has a reason, and for the first reason that applies there.
+- An order is refused at the first of its gateways, as written, where one of README.md's reasons applies.
 - A plan has a filled order's records with its gateways as ordered and SDH before SONET, and with no added blanks or leading zeros. It ends with the count of rejected records, even if that's 0, and each one's file, line and reason.

@@ -1,6 +1,6 @@
 # slotmap
 
-Says which SONET slot carries each 2-megabit circuit at an SDH/SONET gateway. It reads both networks' slot exports from one folder, prints a cross-connect sheet, and lists what doesn't fit.
+Says which SONET slot carries each 2-megabit circuit at an SDH/SONET gateway. It reads both networks' slot exports from one folder, prints a cross-connect sheet, and lists what doesn't fit. It can also choose the slots for ordered circuits.
 
 TU-12 K-L-M in VC-4 n goes to STS-1 3(n-1)+K, VT group L and VT2 M, and the VC-4 goes to STS-3c n. So STS-1s are counted along the whole line, and not in their interleaved order.
 
@@ -52,16 +52,48 @@ A gateway's name may have only the ASCII characters from space to `~`, and a cir
 
 A record that's rejected only for its circuit's name still holds its slot. If an accepted record names that slot too, nobody is placed there, and it's listed as shared, with `(unnamed, rejected)` for the missing name. A slot that only rejected records name isn't listed as shared.
 
-The C module that parses the exports is in legacy/, and src/exports.c connects it to the rest. Only that module knows their format.
+The C module that parses the exports is in legacy/, and src/exports.c connects it to the rest. Only that module reads them.
+
+## Finding slots for ordered circuits
+With `--assign`, slotmap reads orders from standard input, and prints a plan in place of the sheet and its lists. It changes no file. Each order has a line:
+
+    ORDER,circuit,gateway,first VC-4,last VC-4
+
+Repeat the last three fields for each further gateway that the circuit crosses. The range is inclusive, and gives the VC-4s that may be used there.
+
+    printf 'ORDER,LON-NYC 003,NYC-1,1,4\nORDER,PAR-CHI 002,NYC-1,1,4\n' > orders.csv
+    out/slotmap testdata/example --assign < orders.csv
+
+```text
+# LON-NYC 003: filled
+SDH,NYC-1,LON-NYC 003,1,1-1-2
+SONET,NYC-1,LON-NYC 003,1,1,2
+# PAR-CHI 002: refused at NYC-1: its ends are in different slots
+# Rejected records: 1
+# sdh.csv:6: L must be from 1 to 7
+```
+
+Orders are taken in turn. At a gateway where a circuit has no accepted record, it gets the first free slot in the range, and both networks need a record. Where it has one, it keeps its slot, and only a network that lacks it needs a record. An order is filled at all of its gateways or at none, and these are the reasons for refusing it, in order:
+
+1. `unknown gateway`: no accepted record names it.
+2. `its ends are in different slots`: the circuit's accepted records there name more than one, even within one network.
+3. `its slot is shared`: the sheet would list it as shared.
+4. `its slot is outside those VC-4s`.
+5. `no free slot`: it needs one, and the range has none.
+
+It exits with 1 if an order was refused or a record rejected, and otherwise with 0, even if other circuits disagree. It exits with 2 and prints no plan if the command line is wrong, the exports or the orders can't be read, or a line of the orders is bad, and then it says which. It exits with 3 if the plan couldn't be written.
+
+**A plan is itself an export. Saving it in the folder reserves its slots, but also makes its circuits pass for built:** they're on the sheet, whether or not either network has added them. So remove it once the networks' own exports have its records, or the work is called off. Until a plan is saved there or built, another run can give out the same slots. To save one, write it somewhere else and then move it in, since `>` would leave an empty export in the folder for that same run to find. Give it a name of its own, since a new plan doesn't repeat the records of one that's already there.
 
 ## Limits
-- A record with a wrong form, a number out of range or a bad gateway name holds nothing, since its slot would be a guess. It's listed as rejected, but another circuit can be placed in the slot that it meant.
-- An export needs no end marker. One that stops after a whole record passes for complete, so it can hide a shared slot, with nothing listed.
+- A record with a wrong form, a number out of range or a bad gateway name holds nothing, since its slot would be a guess. It's listed as rejected, but another circuit can be placed in the slot that it meant, and a plan can give that slot out.
+- An export needs no end marker. One that stops after a whole record passes for complete, so it can hide a shared slot or make a taken one look free, with nothing listed.
 - A circuit that moves from one export to another during a run can be missed, with nothing listed.
-- Only 2-megabit circuits are recorded, and none that fills a whole VC-4.
+- Only 2-megabit circuits are recorded, and none that fills a whole VC-4. So a plan takes such a VC-4 for empty, as it does one that the line doesn't have, and an order's range has to leave them out.
+- The orders need no end marker either, so a last line that's cut from `1,256` to `1,25` passes for whole.
 
 ## What's proved
-The proofs begin with the lines that the C module returns, whatever they hold, and end with the four lists, before they're turned into text.
+The proofs begin with the lines that the C module returns, whatever they hold, and with the orders once they're parsed. They end with the four lists or the plan, before they're turned into text.
 
 **The mapping**
 - Different TU-12 addresses get different slots, each inside its own VC-4's STS-3c. Mapping a slot back gives the same VC-4 and K-L-M.
@@ -79,9 +111,16 @@ The proofs begin with the lines that the C module returns, whatever they hold, a
 - Every circuit whose ends disagree is listed once, with the right reason and exactly its own ends. Every slot that a circuit shares with another, or with a rejected record, is listed once, with exactly the records that hold it. Nothing else is on those two lists.
 - So every accepted record is on the sheet or on one of those lists, and no row is in a slot that's listed as shared.
 
+**The plan**
+- Orders that are accepted have names that an export would accept and no backwards range, and repeat no circuit, nor any gateway within one order. Which lines are accepted, and what's read from them, is only tested.
+- Each order gets one answer, in turn. It's refused exactly when one of the five reasons applies at one of its gateways, and then at the first such gateway, for the first reason.
+- Otherwise, at each of its gateways, it keeps its slot or gets the first in its range that no record holds and no earlier filled order got. So a refused order takes no slot. A network is asked for a record exactly when it lacks one.
+- If the records that a plan asks for are added to those it was made from, every filled order's circuit is on the sheet, at each of its gateways and within its range. Every old row stays as it was, and neither the disagreements nor the shared slots gain an entry or a record. That the printed plan reads back as those records, with none rejected, is only tested.
+
 **The command**
-- Given a good command line, it writes a sheet exactly when the C module found exports, and read each to its end without an error. The sheet and the lists are made from every line that the module returned, and from no others.
+- Given a good command line without `--assign`, it writes a sheet exactly when the C module found exports, and read each to its end without an error. The sheet and the lists are made from every line that the module returned, and from no others.
 - Once the sheet is written, the exit code is 0 if no record was rejected and every circuit was placed, and otherwise 1. It's 2 if the exports can't be read, and 3 if the write fails.
+- With `--assign`, it writes a plan exactly when the exports were read in that way, and the orders were read and accepted. The plan is made from all of both. The exit code is then 1 if an order was refused or a record rejected, and otherwise 0. It's 2 if the exports or the orders can't be read or a line is bad, and 3 if the write fails.
 
 The proofs don't rule out a crash, as when memory runs out.
 
@@ -89,12 +128,13 @@ The proofs don't rule out a crash, as when memory runs out.
 - The C module and src/exports.c: which files are exports, and how their bytes become lines, names and numbers. test/sanitize.sh also runs the module under the address and undefined-behavior sanitizers, if the C compiler has them.
 - That an export stops the run if it has zero bytes, or is written to while it's being read.
 - The printed text: that it shows every entry, with the right words and numbers, in the right order, and with no control characters from the exports.
+- How the orders' bytes become lines, names and numbers, and which bad line is reported.
 - That the exports are read once each and in order, and that a wrong command line exits with 2.
 
-test/model.py compares every line that the built program prints, and its exit code, with a separate model. It tries folders of several exports that are damaged or cut short, that crowd circuits and badly named records into a few slots, and that fill eight gateways.
+test/model.py compares every line that the built program prints, and its exit code, with a separate model. It tries folders of several exports that are damaged or cut short, that crowd circuits and badly named records into a few slots, and that fill eight gateways. test/plan_model.py does the same for plans, on nearly full VC-4s and damaged orders, and also tries orders that fill eight gateways. It then saves each plan in its folder, and compares the sheets from before and after.
 
 ## What's checked at run time
 The C module runs in a sandbox, where it can read only the folder that you name and the system's own programs and libraries. It can't write files or use the network, and package.stet refuses a build that leaves the sandbox out. Each of its answers is checked against its type.
 
 ## Speed
-A million circuits (64 full gateways) took about 11 seconds and 1.4 GB.
+A million circuits (64 full gateways) took about 11 seconds and 1.4 GB. Orders that fill eight gateways took under a second, and a million orders about 2 seconds and 0.4 GB, on top of the time and memory for reading the exports.
