@@ -1,7 +1,8 @@
 # Notes
 
 ## Open questions
-There are none.
+- Should a `SPARE` record whose numbers are out of range be passed over too? Spare records are never to be listed, but SPEC.md and rule 4 say that any record out of range is. For now it's rejected and listed, and makes no gateway known.
+- What should an order for a circuit called `SPARE` get? Filling it would break rule 8, since its records would be spare. For now it's a bad line, as an order with any other unusable name is, so no plan is printed.
 
 ## Rules that must always hold
 1. Each of a VC-4's 63 tributaries has a SONET slot to itself, inside that VC-4's STS-3c.
@@ -13,6 +14,8 @@ There are none.
 7. Every gateway on the sheet has a name in printable ASCII.
 8. Adding a plan to its exports puts every filled order's circuit on the sheet, at each of its gateways and within its range. It takes no circuit off the sheet, and adds nothing to any list.
 9. A refused order takes no slot at any gateway.
+10. Adding spare records never changes which circuits are on the sheet, or their slots.
+11. Marking a slot spare never frees it from a record that holds it.
 
 ## Other rules
 - A gateway's name stands for one line, so a site with several lines gives each a name.
@@ -27,12 +30,14 @@ There are none.
 - Blanks around a field are ignored, and so is a byte-order mark at the start of an export. A record that follows one elsewhere, as where two exports were joined, is rejected. A line ends with LF, CR LF or CR.
 - A record with several faults is listed once, for the first that's found: its form, then its numbers from left to right, then whether its names are printable, and last whether its gateway's is in ASCII.
 - A rejected record is no circuit's end, so its circuit may also be listed as having no end in that network.
+- A record is spare if its circuit is exactly `SPARE` and nothing is wrong with it. It's no circuit's end, holds no slot, is never shown or counted, and doesn't affect the exit code. Its line still counts in line numbers.
+- One spare record, from either network, makes its gateway known to `--assign`. It has no bearing on which slot is chosen.
 - The sheet and the shared slots are in order of gateway and slot, the disagreements of gateway and circuit, and the rejections of file and line. So are the records under one entry. Names are ordered by their bytes.
 - A circuit that one network lacks stays off the sheet, and is listed for that, with the slots that it has, even if the other network has it in two.
 - Nobody gets a slot that two circuits name, even if one of them has two ends that agree, since the other may be carrying traffic there.
 - On the lists, anything in a rejected line or a file's name that isn't printable UTF-8 is shown as U+FFFD.
 - An order's names, numbers, blanks, comments, line ends and byte-order mark follow the exports' rules. There may be no orders.
-- A line of the orders is bad if it breaks those rules, has a range that's backwards or outside 1 to 256, names a gateway twice, or names an earlier order's circuit. Only the first bad line is reported, and every line is counted, even a blank one or a comment.
+- A line of the orders is bad if it breaks those rules, calls its circuit `SPARE`, has a range that's backwards or outside 1 to 256, names a gateway twice, or names an earlier order's circuit. Only the first bad line is reported, and every line is counted, even a blank one or a comment.
 - The exports are read before the orders, so if both are at fault, it's the exports that are reported.
 - A slot is free if no record holds it and no earlier order got it. The first is the lowest by VC-4, then K, L and M.
 - An order is refused at the first of its gateways, as written, where one of README.md's reasons applies.
