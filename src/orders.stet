@@ -1,5 +1,5 @@
 // Reads the orders for new circuits. Their names, numbers and lines follow the exports' rules.
-import ./records { is_gateway_name, is_name }
+import ./records { is_gateway_name, is_name, spare_name }
 import ./slots { Vc4 }
 
 // A gateway that an ordered circuit crosses, and the VC-4s that it may use there.
@@ -10,6 +10,7 @@ pub data Order { circuit: Text, crossings: List<Crossing> }
 pub table Problem  | message: Str {
   bad_fields       | "expected ORDER,circuit and then gateway,first VC-4,last VC-4 for each gateway"
   bad_circuit      | "the circuit must have a name in printable UTF-8"
+  spare_circuit    | "a circuit can't be called SPARE, which marks an unused slot"
   bad_gateway      | "a gateway must have a name in printable ASCII"
   bad_vc4          | "a VC-4 must be a number from 1 to 256"
   backwards        | "the first VC-4 is above the last"
@@ -23,9 +24,10 @@ spec fn is_sound_crossing(crossing: Crossing) -> Bool {
   is_gateway_name(crossing.gateway.bytes) and crossing.first <= crossing.last
 }
 
-// An export would accept the order's names, and it has one range for each of its gateways.
+// An export would take the order's names for a circuit's, and it has one range for each gateway.
 spec fn is_sound(order: Order) -> Bool {
   is_name(order.circuit.bytes)
+    and order.circuit != "SPARE"
     and (every crossing in order.crossings { is_sound_crossing(crossing) })
     and no_gateway_is_repeated(order.crossings)
 }
@@ -70,6 +72,9 @@ fn order_of(line: [u8]) -> Order {
   fields = line.split(',').map(field => field.trim_chars(blanks))
   if fields.size < 5 or fields.size % 3 != 2 or fields[0] != "ORDER" { fail Problem.bad_fields }
   circuit = records.name_of(fields[1]) else fail Problem.bad_circuit
+
+  // Its records would be spare, so saving its plan would neither place it nor reserve its slots.
+  if circuit == spare_name { fail Problem.spare_circuit }
 
   var crossings = List<Crossing>(), gateways = Set<Text>()
   for three in fields[2..].chunks(3) {

@@ -54,6 +54,11 @@ test "a name that's empty or unsafe to print is bad" {
 
 expect problem_of("ORDER,a,Zürich,1,1") == :bad_gateway
 
+test "a circuit can't be called SPARE, though a gateway can" {
+  expect problem_of("ORDER,{each("SPARE", " SPARE\t")},GW,1,1") == :spare_circuit
+  expect problem_of("ORDER,{each("Spare", "SPARE 1", "SPAR")},SPARE,1,1") is none
+}
+
 test "a VC-4 is digits alone, from 1 to 256" {
   number = each("", "0", "257", "+1", "-1", "1.0", "1 0", "0x1", "\u{663}", "18446744073709551617")
   expect problem_of("ORDER,a,GW,{number},256") == :bad_vc4

@@ -3,6 +3,9 @@
 import ./exports { Content, Fault, Line, Numbers }
 import ./slots { Address, K, L, M, Slot, Sts1, Vc4, Vt2, VtGroup }
 
+// An element manager gives this as the circuit of a slot that's unused.
+pub const spare_name = "SPARE"
+
 // A circuit is matched by name at each gateway that it crosses.
 pub data Circuit { gateway: Text, name: Text }
 

@@ -20,7 +20,7 @@ def orders_in(text):
         if line[:1] in ("", "#"):
             continue
         match = re.fullmatch(r"ORDER,([^,]+)((?:,[ -+\--~]+,[0-9]+,[0-9]+)+)", line)
-        if not match or UNSAFE.search(line) or match[1] in orders:
+        if not match or UNSAFE.search(line) or match[1] in orders or match[1] == "SPARE":
             return number
         threes = re.findall(",([^,]+),([0-9]+),([0-9]+)", match[2])
         ranges = {gateway: (int(first), int(last)) for gateway, first, last in threes}

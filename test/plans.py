@@ -193,5 +193,9 @@ orders = "ORDER,B,NYC-1,1,1\nORDER, B ,NYC-1,2,2\n"
 message = "slotmap: line 2 of the orders: an earlier order has the same circuit\n"
 check("repeated", sdh, sonet, orders, 2, err=message)
 
+orders = "ORDER,B,NYC-1,1,1\nORDER,SPARE,NYC-1,1,1\n"
+problem = "a circuit can't be called SPARE, which marks an unused slot"
+check("spare_order", sdh, sonet, orders, 2, err=f"slotmap: line 2 of the orders: {problem}\n")
+
 # There may be no orders.
 check("no_orders", sdh, sonet, "", 0, "# Rejected records: 0\n")
