@@ -170,11 +170,11 @@ spec fn names_slot_of(record: Record, row: CrossConnect) -> Bool {
       or record.numbers == :sonet(slot.sts1, slot.group, slot.vt2))
 }
 
-// Every record that names the row's slot is its own circuit's, be it accepted or rejected.
+// Every record that names the row's slot is spare or its own circuit's, be it accepted or rejected.
 spec fn is_uncontested(row: CrossConnect) -> Bool {
   every Exports.next(_) returned answer {
     if answer is some(line) and line.content is :record(record) and names_slot_of(record, row) {
-      record.circuit == row.circuit.name.bytes
+      record.circuit == row.circuit.name.bytes or record.circuit == "SPARE"
     }
   }
 }

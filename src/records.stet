@@ -1,5 +1,5 @@
 // Checks each record that comes from the C module, and keeps it as a slot's holder, as a
-// rejection, or as both if all that's wrong is its circuit's name.
+// rejection, or as both if all that's wrong is its circuit's name. A spare record is neither.
 import ./exports { Content, Fault, Line, Numbers }
 import ./slots { Address, K, L, M, Slot, Sts1, Vc4, Vt2, VtGroup }
 
@@ -63,12 +63,18 @@ pub spec fn is_gateway_name(bytes: [u8]) -> Bool {
 }
 
 // Nothing is wrong with the line, except perhaps its circuit's name.
-spec fn holds_a_slot(content: Content) -> Bool {
+spec fn names_a_slot(content: Content) -> Bool {
   content is :record(record) and is_in_range(record.numbers) and is_gateway_name(record.gateway)
 }
 
+spec fn is_spare(content: Content) -> Bool {
+  names_a_slot(content) and content is :record(record) and record.circuit == "SPARE"
+}
+
+spec fn holds_a_slot(content: Content) -> Bool { names_a_slot(content) and not is_spare(content) }
+
 spec fn is_acceptable(content: Content) -> Bool {
-  holds_a_slot(content) and content is :record(record) and is_name(record.circuit)
+  names_a_slot(content) and content is :record(record) and is_name(record.circuit)
 }
 
 // The record has this field, and its number is outside that field's range.
@@ -185,7 +191,7 @@ fn Records.reject(edit self, reason: Reason, line: Line, source: Source) {
 }
 
 pub fn Records.add(edit self, file: Str, line: Line) {
-  // A record whose slot is certain holds it, and no other line holds anything.
+  // A record whose slot is certain holds it unless it's spare, and no other line holds anything.
   claim if holds_a_slot(line.content) {
     @holders.last() is some(holder)
       and @holders == old @holders + [holder]
@@ -208,6 +214,9 @@ pub fn Records.add(edit self, file: Str, line: Line) {
     @reject(reason, line, source)
     return
   }
+
+  // This comes after the checks, since a faulty line is listed even if it says SPARE.
+  if holder.name == spare_name { return }
 
   if holder.name is none { @reject(:bad_name, line, source) }
   @holders.push(holder)

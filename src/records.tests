@@ -101,3 +101,22 @@ test "a line that the C module couldn't parse is rejected" {
   fault = each(Fault.all)
   expect is_rejected(:fault(fault), :unreadable(fault))
 }
+
+test "a spare record holds no slot, and isn't listed" {
+  numbers = each(Numbers.sdh(256, 3, 7, 3), Numbers.sonet(1, 1, 1))
+  records = records_of(record(numbers, circuit: "SPARE"))
+  expect records.holders.is_empty() and records.rejections.is_empty()
+}
+
+test "a name that's only like SPARE is a circuit's" {
+  name = each("Spare", "spare", "SPARE 1", "SPAR", `"SPARE"`, "SPARE\u{a0}")
+  records = records_of(record(:sdh(1, 1, 1, 1), "SPARE", name))
+  expect records.holders.filter_map(end => end.circuit()) == [Circuit { gateway: "SPARE", name }]
+}
+
+test "a faulty record is rejected even if it says SPARE" {
+  expect is_rejected(record(:sdh(1, 1, 8, 1), "GW", "SPARE"), :out_of_range(:l))
+  expect is_rejected(record(:sonet(769, 1, 1), "GW", "SPARE"), :out_of_range(:sts1))
+  expect is_rejected(record(:sdh(1, 1, 1, 1), "", "SPARE"), :bad_name)
+  expect is_rejected(record(:sdh(1, 1, 1, 1), "Zürich", "SPARE"), :gateway_not_ascii)
+}

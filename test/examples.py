@@ -249,3 +249,131 @@ Slots named by more than one circuit: 0
 
 Rejected records: 0
 """)
+
+# A spare record needs no partner, and may be repeated.
+exports = {
+    "sdh.csv": (
+        "SDH,NYC-1,A,1,1-1-1\n"
+        "SDH,NYC-1,SPARE,1,1-1-2\n"
+        "SDH,NYC-1, SPARE ,1,1-1-3\n"
+        "SDH,NYC-1,SPARE,1,1-1-3\n"
+        "SDH,NYC-1,SPARE,2,3-7-3\n"
+    ),
+    "sonet.csv": (
+        "SONET,NYC-1,A,1,1,1\n"
+        "SONET,NYC-1,SPARE,1,1,2\n"
+        "SONET,NYC-1,SPARE,768,7,3\n"
+    ),
+}
+check("spare", exports, 0, """\
+Cross-connects: 1
+
+NYC-1: VC-4 1 = STS-3c 1 (STS-1 1 to 3)
+  K-L-M  STS-1  VT group  VT2  Circuit
+  1-1-1      1         1    1  A
+
+Circuits whose ends disagree: 0
+
+Slots named by more than one circuit: 0
+
+Rejected records: 0
+""")
+
+# Exports that have only spare records give an empty sheet.
+exports = {
+    "sdh.csv": "SDH,BOS-1,SPARE,1,1-1-1\n",
+    "sonet.csv": "SONET,BOS-1,SPARE,1,1,1\n",
+}
+check("only_spare", exports, 0, """\
+Cross-connects: 0
+
+Circuits whose ends disagree: 0
+
+Slots named by more than one circuit: 0
+
+Rejected records: 0
+""")
+
+# A spare record doesn't contradict a circuit's, and is no circuit's end.
+exports = {
+    "plan.csv": (
+        "# N: filled\n"
+        "SDH,NYC-1,N,1,1-1-1\n"
+        "SONET,NYC-1,N,1,1,1\n"
+        "# Rejected records: 0\n"
+    ),
+    "sdh.csv": (
+        "SDH,NYC-1,SPARE,1,1-1-1\n"
+        "SDH,NYC-1,HALF,1,1-1-2\n"
+    ),
+    "sonet.csv": (
+        "SONET,NYC-1,SPARE,1,1,1\n"
+        "SONET,NYC-1,SPARE,1,1,2\n"
+    ),
+}
+check("spare_and_held", exports, 1, """\
+Cross-connects: 1
+
+NYC-1: VC-4 1 = STS-3c 1 (STS-1 1 to 3)
+  K-L-M  STS-1  VT group  VT2  Circuit
+  1-1-1      1         1    1  N
+
+Circuits whose ends disagree: 1
+
+NYC-1: HALF: it has no SONET end
+  SDH has VC-4 1 TU-12 1-1-2 = STS-3c 1 STS-1 1 VT group 1 VT2 2 (sdh.csv:2)
+
+Slots named by more than one circuit: 0
+
+Rejected records: 0
+""")
+
+# Only SPARE itself is spare, and a faulty line is rejected even if it says so.
+exports = {
+    "sdh.csv": (
+        "SDH,NYC-1,Spare,1,1-1-1\n"
+        "SDH,NYC-1,SPARE 1,1,1-1-2\n"
+        "SDH,NYC-1,SPARE,1,1-1-3\n"
+        "SDH,NYC-1,SPARE,1,1-2\n"
+    ),
+    "sonet.csv": (
+        "SONET,NYC-1,Spare,1,1,1\n"
+        "SONET,NYC-1,SPARE 1,1,1,2\n"
+        "SONET,Zürich,SPARE,1,1,1\n"
+    ),
+}
+check("like_spare", exports, 1, """\
+Cross-connects: 2
+
+NYC-1: VC-4 1 = STS-3c 1 (STS-1 1 to 3)
+  K-L-M  STS-1  VT group  VT2  Circuit
+  1-1-1      1         1    1  Spare
+  1-1-2      1         1    2  SPARE 1
+
+Circuits whose ends disagree: 0
+
+Slots named by more than one circuit: 0
+
+Rejected records: 2
+
+sdh.csv:4: expected SDH,gateway,circuit,VC-4,K-L-M
+  SDH,NYC-1,SPARE,1,1-2
+
+sonet.csv:3: a gateway's name must be in ASCII
+  SONET,Zürich,SPARE,1,1,1
+""")
+
+# A record that's out of range is always listed. A spare one's line counts in line numbers.
+exports = {"sdh.csv": "SDH,NYC-1,SPARE,1,1-7-1\nSDH,NYC-1,SPARE,1,1-8-1\n"}
+check("spare_out_of_range", exports, 1, """\
+Cross-connects: 0
+
+Circuits whose ends disagree: 0
+
+Slots named by more than one circuit: 0
+
+Rejected records: 1
+
+sdh.csv:2: L must be from 1 to 7
+  SDH,NYC-1,SPARE,1,1-8-1
+""")

@@ -91,7 +91,9 @@ def read(exports):
             if line[:1] in (b"", b"#"):
                 continue
             try:
-                holders.append(parse(line, f"{file}:{number}"))
+                record = parse(line, f"{file}:{number}")
+                if record.circuit != "SPARE":
+                    holders.append(record)
             except Rejected as reason:
                 shown = UNSAFE.sub("\ufffd", line.decode(errors="replace"))
                 rejections.append(f"\n{file}:{number}: {reason}\n  {shown}\n")

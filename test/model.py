@@ -70,6 +70,17 @@ for seed in range(200):
         lines += rng.choice([pair, pair, pair[:1], pair[1:], [damage(rng, rng.choice(pair))]])
     check(f"misnamed{seed}", scatter(rng, lines))
 
+# Spare records, some of them faulty, meet circuits and badly named records in a few slots.
+LIKE_SPARE = ["SPARE", "SPARE", " SPARE\t", "Spare", "SPARE 1", "SPARE\0", "a", ""]
+for seed in range(200):
+    rng = random.Random(seed)
+    lines = [b"# A comment"]
+    for _ in range(rng.randrange(12)):
+        gateway = rng.choice(["GW", "GW", "GW", "SPARE", rng.choice(BAD_NAMES + NOT_ASCII)])
+        pair = both_ends(gateway, rng.choice(LIKE_SPARE), rng.choice([0, 62, len(SLOTS) - 1]))
+        lines += rng.choice([pair, pair * 2, pair[:1], pair[1:], [damage(rng, rng.choice(pair))]])
+    check(f"spare{seed}", scatter(rng, lines))
+
 # A drop can fail after any byte of any export, or of several. Only one with no bytes stops the run.
 NAMES = [b"a.csv", b"b.csv", b"c.csv"]
 whole = BYTE_ORDER_MARK + b" \r\n# A\n" + b"\n".join(both_ends("GW", "a", 0))
@@ -84,6 +95,12 @@ for n, contents in enumerate(itertools.product(CONTENTS, repeat=len(NAMES))):
 every_slot = itertools.product(range(8), range(len(SLOTS)))
 full = [line for n, index in every_slot for line in both_ends(f"GW{n}", f"circuit {index}", index)]
 assert check("full", scatter(random.Random(0), full)) == [8 * 256 * 63, 0, 0, 0]
+
+# Every slot of those gateways is marked spare, and every other one has a circuit too.
+every_slot = itertools.product(range(8), range(len(SLOTS)))
+spare = [line for n, index in every_slot for line in both_ends(f"GW{n}", "SPARE", index)]
+half = full[0::4] + full[1::4]
+assert check("marked", scatter(random.Random(0), spare + half)) == [4 * 256 * 63, 0, 0, 0]
 
 # These would be slow if any step compared every pair.
 one_slot = [line for n in range(100_000) for line in both_ends("GW", f"circuit {n}", 0)]
