@@ -9,7 +9,7 @@ import system
 import ./exports { Exports, Reader, Record }
 import ./orders
 import ./plan
-import ./records { Holder, Records, Rejection, is_holder_of, is_rejection_of }
+import ./records { Holder, Records, Rejection, is_holder_of, is_rejection_of, is_spare_at }
 import ./report
 import ./sheet { CrossConnect, Sheet }
 
@@ -44,6 +44,11 @@ spec fn was_refused(rejection: Rejection) -> Bool {
   }
 }
 
+// Some line that the C module has returned is a spare record of this gateway.
+spec fn has_spare_record(gateway: Str) -> Bool {
+  any Exports.next(_) returned answer { answer is some(line) and is_spare_at(gateway, line) }
+}
+
 fn read_export(folder: grants.Readable, name: [u8], edit records: Records) {
   claim before Exports.open(_, opened) { opened == name }
   claim before Records.add(_, file, _) { file == system.decode_file_name(name) }
@@ -67,7 +72,7 @@ fn read_exports(folder: grants.Readable) -> Records {
     }
   }
 
-  // No line is left off the holders or the rejections if it belongs there, and none is made up.
+  // No holder, rejection or spare record's gateway is left out, and none is made up.
   claim if succeeds {
     every Exports.next(_) returned answer {
       if answer is some(line) {
@@ -82,6 +87,12 @@ fn read_exports(folder: grants.Readable) -> Records {
 
   claim if succeeds {
     every rejection in result.rejections { was_refused(rejection) }
+  }
+
+  claim if succeeds {
+    every gateway: Text {
+      if result.spare_gateways.has(gateway) { has_spare_record(gateway) }
+    }
   }
 
   // It gives up only for an error from the C module, or a folder with no exports.
@@ -116,10 +127,10 @@ fn print_plan(records: Records) -> u8 {
   claim before io.write_stdout(printed) {
     any io.read_stdin(_) returned given {
       any orders.parse(parsed) returned read {
-        answers = plan.answers_to(read, records.holders)
+        answers = plan.answers_to(read, records.holders, records.spare_gateways)
         parsed == given
           and orders.are_sound(read)
-          and plan.is_plan_for(answers, read, records.holders)
+          and plan.is_plan_for(answers, read, records.holders, records.spare_gateways)
           and printed == report.plan_of(answers, records.rejections).bytes
       }
     }
@@ -134,7 +145,7 @@ fn print_plan(records: Records) -> u8 {
   claim if io.write_stdout failed _ { result == 3 }
   claim if io.write_stdout returned _ {
     every orders.parse(_) returned read {
-      is_refused = any answer in plan.answers_to(read, records.holders) {
+      is_refused = any answer in plan.answers_to(read, records.holders, records.spare_gateways) {
         answer.verdict is :refused(_, _)
       }
 
@@ -147,7 +158,7 @@ fn print_plan(records: Records) -> u8 {
     return stop(:unreadable, "line {e.number} of the orders: {e.problem.message}")
   }
 
-  answers = plan.answers_to(ordered, records.holders)
+  answers = plan.answers_to(ordered, records.holders, records.spare_gateways)
   io.write_stdout(report.plan_of(answers, records.rejections)) catch e {
     return stop(:output_lost, "the plan is incomplete: {e}")
   }

@@ -40,11 +40,13 @@ spec fn applies(
   name: Str,
   crossing: Crossing,
   holders: [Holder],
+  spare_gateways: Set<Text>,
   earlier: [Answer],
 ) -> Bool {
   gateway = crossing.gateway
   match refusal {
-    :unknown_gateway => every holder in holders { holder.gateway != gateway or holder.name is none }
+    :unknown_gateway => not spare_gateways.has(gateway)
+      and every holder in holders { holder.gateway != gateway or holder.name is none }
     :different_slots => any a in holders {
       any b in holders {
         is_end(a, name, gateway) and is_end(b, name, gateway) and slot_of(a) != slot_of(b)
@@ -68,15 +70,26 @@ spec fn is_first_reason(
   name: Str,
   crossing: Crossing,
   holders: [Holder],
+  spare_gateways: Set<Text>,
   earlier: [Answer],
 ) -> Bool {
-  applies(refusal, name, crossing, holders, earlier) and every other: Refusal {
-    if applies(other, name, crossing, holders, earlier) { Int(refusal) <= Int(other) }
+  applies(refusal, name, crossing, holders, spare_gateways, earlier) and every other: Refusal {
+    if applies(other, name, crossing, holders, spare_gateways, earlier) {
+      Int(refusal) <= Int(other)
+    }
   }
 }
 
-spec fn has_no_reason(name: Str, crossing: Crossing, holders: [Holder], earlier: [Answer]) -> Bool {
-  every refusal: Refusal { not applies(refusal, name, crossing, holders, earlier) }
+spec fn has_no_reason(
+  name: Str,
+  crossing: Crossing,
+  holders: [Holder],
+  spare_gateways: Set<Text>,
+  earlier: [Answer],
+) -> Bool {
+  every refusal: Refusal {
+    not applies(refusal, name, crossing, holders, spare_gateways, earlier)
+  }
 }
 
 spec fn is_first_free(
@@ -107,12 +120,13 @@ spec fn is_assignment_for(
   name: Str,
   crossing: Crossing,
   holders: [Holder],
+  spare_gateways: Set<Text>,
   earlier: [Answer],
 ) -> Bool {
   place = assignment.place
   place.gateway == crossing.gateway
     and is_in_range(place.slot, crossing)
-    and has_no_reason(name, crossing, holders, earlier)
+    and has_no_reason(name, crossing, holders, spare_gateways, earlier)
     and needs_what_it_lacks(assignment, name, holders)
     and if (any end in holders { is_end(end, name, place.gateway) }) {
       every end in holders {
@@ -124,24 +138,37 @@ spec fn is_assignment_for(
 }
 
 // The order is filled at all of its gateways, or refused at the first that has a reason.
-spec fn is_answer_to(answer: Answer, order: Order, holders: [Holder], earlier: [Answer]) -> Bool {
+spec fn is_answer_to(
+  answer: Answer,
+  order: Order,
+  holders: [Holder],
+  spare_gateways: Set<Text>,
+  earlier: [Answer],
+) -> Bool {
   name = order.circuit
   answer.circuit == name and match answer.verdict {
     :filled(assignments) => assignments.size == order.crossings.size
       and every at, assignment in assignments {
-        is_assignment_for(assignment, name, order.crossings[at], holders, earlier)
+        is_assignment_for(assignment, name, order.crossings[at], holders, spare_gateways, earlier)
       }
     :refused(gateway, refusal) => any at, crossing in order.crossings {
       crossing.gateway == gateway
-        and is_first_reason(refusal, name, crossing, holders, earlier)
-        and every passed in order.crossings[..at] { has_no_reason(name, passed, holders, earlier) }
+        and is_first_reason(refusal, name, crossing, holders, spare_gateways, earlier)
+        and every passed in order.crossings[..at] {
+          has_no_reason(name, passed, holders, spare_gateways, earlier)
+        }
     }
   }
 }
 
-pub spec fn is_plan_for(answers: [Answer], orders: [Order], holders: [Holder]) -> Bool {
+pub spec fn is_plan_for(
+  answers: [Answer],
+  orders: [Order],
+  holders: [Holder],
+  spare_gateways: Set<Text>,
+) -> Bool {
   answers.size == orders.size and every turn, answer in answers {
-    is_answer_to(answer, orders[turn], holders, answers[..turn])
+    is_answer_to(answer, orders[turn], holders, spare_gateways, answers[..turn])
   }
 }
 
@@ -180,21 +207,23 @@ fn Taken.first_free(self, crossing: Crossing) -> Place? {
     }
   }
 
-  gateway = @gateways.get(crossing.gateway) else panic("a record names every known gateway")
+  // Nothing is taken yet at a gateway that has only spare records.
+  gateway = @gateways.get(crossing.gateway) else Gateway.new()
   address = try gateway.first_free(crossing.first, crossing.last)
   Place { gateway: crossing.gateway, slot: address.slot() }
 }
 
 type Planner {
   holders: [Holder],
-  known_gateways: Set<Text>,
+  spare_gateways: Set<Text>,
+  circuit_gateways: Set<Text>,
   by_circuit: Map<Circuit?, List<Holder>>,
   by_place: Map<Place, List<Holder>>,
   taken: Taken,
   answers: List<Answer>,
 }
   claim every gateway: Text {
-    @known_gateways.has(gateway)
+    @circuit_gateways.has(gateway)
       == any holder in @holders { holder.gateway == gateway and holder.name is not none }
   }
   claim every holder in @holders {
@@ -211,22 +240,24 @@ type Planner {
   }
   claim every place: Place { @taken.has(place) != is_free(place, @holders, @answers) }
 
-fn Planner.new(holders: [Holder]) -> Planner {
-  claim result.holders == holders and result.answers.is_empty()
+fn Planner.new(holders: [Holder], spare_gateways: Set<Text>) -> Planner {
+  claim result.holders == holders and result.spare_gateways == spare_gateways
+  claim result.answers.is_empty()
 
-  var known_gateways = Set<Text>()
+  var circuit_gateways = Set<Text>()
   for at, holder in holders {
     invariant every gateway: Text {
-      known_gateways.has(gateway)
+      circuit_gateways.has(gateway)
         == any done in holders[..at] { done.gateway == gateway and done.name is not none }
     }
 
-    if holder.name is not none { known_gateways.add(holder.gateway) }
+    if holder.name is not none { circuit_gateways.add(holder.gateway) }
   }
 
   Planner {
     holders,
-    known_gateways,
+    spare_gateways,
+    circuit_gateways,
     by_circuit: holders.group_by(holder => holder.circuit()),
     by_place: holders.group_by(holder => place_of(holder)),
     taken: Taken.of(holders),
@@ -236,13 +267,18 @@ fn Planner.new(holders: [Holder]) -> Planner {
 
 fn Planner.assignment_at(self, name: Str, crossing: Crossing) -> Assignment {
   claim if succeeds {
-    is_assignment_for(result, name, crossing, @holders, @answers)
+    is_assignment_for(result, name, crossing, @holders, @spare_gateways, @answers)
   }
 
-  claim if fails Refusal(refusal) { is_first_reason(refusal, name, crossing, @holders, @answers) }
+  claim if fails Refusal(refusal) {
+    is_first_reason(refusal, name, crossing, @holders, @spare_gateways, @answers)
+  }
 
   gateway = crossing.gateway
-  if not @known_gateways.has(gateway) { fail Refusal.unknown_gateway }
+  if not (@circuit_gateways.has(gateway) or @spare_gateways.has(gateway)) {
+    fail Refusal.unknown_gateway
+  }
+
   ends = @by_circuit.get(Circuit { gateway, name }) else {
     place = @taken.first_free(crossing) else fail Refusal.no_free_slot
     return Assignment { place, needs_sdh: true, needs_sonet: true }
@@ -264,7 +300,7 @@ fn Planner.assignment_at(self, name: Str, crossing: Crossing) -> Assignment {
 
 // This takes no slot, so there's nothing to give back if a later gateway refuses the order.
 fn Planner.answer_to(self, order: Order) -> Answer {
-  claim is_answer_to(result, order, @holders, @answers)
+  claim is_answer_to(result, order, @holders, @spare_gateways, @answers)
 
   var assignments = List<Assignment>()
   for at, crossing in order.crossings {
@@ -290,15 +326,16 @@ fn Taken.add_all(edit self, assignments: [Assignment]) {
 
 fn Planner.add(edit self, take answer: Answer) {
   claim @answers == old @answers + [answer] and @holders == old @holders
+  claim @spare_gateways == old @spare_gateways
 
   if answer.verdict is :filled(assignments) { @taken.add_all(assignments) }
   @answers.push(answer)
 }
 
-pub fn answers_to(orders: [Order], holders: [Holder]) -> List<Answer> {
-  claim is_plan_for(result, orders, holders)
+pub fn answers_to(orders: [Order], holders: [Holder], spare_gateways: Set<Text>) -> List<Answer> {
+  claim is_plan_for(result, orders, holders, spare_gateways)
 
-  var planner = Planner.new(holders)
+  var planner = Planner.new(holders, spare_gateways)
   for order in orders { planner.add(planner.answer_to(order)) }
 
   planner.answers

@@ -18,9 +18,10 @@ fn describe(assignment: Assignment) -> Text {
 }
 
 // Each order is written without its first field.
-fn plan(holders: [Holder], lines: [Str]) -> List<Text> {
+fn plan(holders: [Holder], lines: [Str], spare_gateways: [Str] = []) -> List<Text> {
   input = lines.map(line => "ORDER,{line}").join("\n")
-  answers_to(orders.parse(input), holders).map(answer => match answer.verdict {
+  spare = Set.of(spare_gateways.map(gateway => "{gateway}"))
+  answers_to(orders.parse(input), holders, spare).map(answer => match answer.verdict {
     :filled(assignments) => assignments.map(assignment => describe(assignment)).join(", ")
     :refused(gateway, refusal) => "{gateway} {refusal.name}"
   })
@@ -46,6 +47,15 @@ test "a circuit's slot at one gateway has no bearing on another" {
 test "a gateway that no accepted record names is unknown" {
   holders = [sdh("a", 1), sdh(none, 1, gateway: "far")]
   expect plan(holders, ["b,gw,1,1", "c,far,1,1"]) == ["gw unknown_gateway", "far unknown_gateway"]
+}
+
+test "a spare record opens its own gateway, from the start of each order's range" {
+  expect plan([], ["a,GW,5,6", "b,GW,5,5", "c,gw,1,1"], ["GW"])
+    == ["GW 5 1-1-1 SDH SONET", "GW 5 1-1-2 SDH SONET", "gw unknown_gateway"]
+}
+
+test "a slot that's held stays taken at a gateway that a spare record opens" {
+  expect plan([sdh(none, 1)], ["a,GW,1,1"], ["GW"]) == ["GW 1 1-1-2 SDH SONET"]
 }
 
 test "an order is refused for the first reason that applies" {

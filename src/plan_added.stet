@@ -43,7 +43,7 @@ spec fn is_merger(merged: [Holder], holders: [Holder], answers: [Answer]) -> Boo
 // two parts are true of any plan that it prints.
 spec fn adds_plan(merged: [Holder], holders: [Holder], orders: [Order], answers: [Answer]) -> Bool {
   are_sound(orders)
-    and is_plan_for(answers, orders, holders)
+    and (any spare_gateways: Set<Text> { is_plan_for(answers, orders, holders, spare_gateways) })
     and is_merger(merged, holders, answers)
 }
 
@@ -80,29 +80,48 @@ proof fn an_assignment_fits(
   name: Str,
   crossing: Crossing,
   holders: [Holder],
+  spare_gateways: Set<Text>,
   earlier: [Answer],
 ) {
-  require is_assignment_for(assignment, name, crossing, holders, earlier)
+  require is_assignment_for(assignment, name, crossing, holders, spare_gateways, earlier)
   claim fits(assignment, name, holders)
 
   // A new slot was free, and a kept one would have been refused if another record held it.
-  prove not applies(:shared_slot, name, crossing, holders, earlier)
+  prove not applies(:shared_slot, name, crossing, holders, spare_gateways, earlier)
 }
 
-proof fn a_plan_fits(answers: [Answer], orders: [Order], holders: [Holder]) {
-  require is_plan_for(answers, orders, holders)
+proof fn a_plan_fits(
+  answers: [Answer],
+  orders: [Order],
+  holders: [Holder],
+  spare_gateways: Set<Text>,
+) {
+  require is_plan_for(answers, orders, holders, spare_gateways)
   claim all_fit(answers, holders)
 
   prove every turn, answer in answers {
     every at, each in assignments_of(answer) { fits(each, answer.circuit, holders) }
   } by {
-    prove is_answer_to(answer, orders[turn], holders, answers[..turn])
-    an_assignment_fits(each, answer.circuit, orders[turn].crossings[at], holders, answers[..turn])
+    prove is_answer_to(answer, orders[turn], holders, spare_gateways, answers[..turn])
+    an_assignment_fits(
+      each,
+      answer.circuit,
+      orders[turn].crossings[at],
+      holders,
+      spare_gateways,
+      answers[..turn],
+    )
   }
 }
 
-proof fn a_plan_is_one_to_one(answers: [Answer], orders: [Order], holders: [Holder]) {
-  require are_sound(orders), is_plan_for(answers, orders, holders), all_fit(answers, holders)
+proof fn a_plan_is_one_to_one(
+  answers: [Answer],
+  orders: [Order],
+  holders: [Holder],
+  spare_gateways: Set<Text>,
+) {
+  require are_sound(orders), is_plan_for(answers, orders, holders, spare_gateways)
+  require all_fit(answers, holders)
   claim is_one_to_one(answers)
 
   prove every i, one in answers {
@@ -161,8 +180,15 @@ proof fn a_plan_is_built(merged: [Holder], holders: [Holder], orders: [Order], a
   require adds_plan(merged, holders, orders, answers)
   claim all_built(answers, merged) and adds_only_placed(merged, holders)
 
-  a_plan_fits(answers, orders, holders)
-  a_plan_is_one_to_one(answers, orders, holders)
+  prove every spare_gateways: Set<Text> {
+    if is_plan_for(answers, orders, holders, spare_gateways) {
+      all_fit(answers, holders) and is_one_to_one(answers)
+    }
+  } by {
+    a_plan_fits(answers, orders, holders, spare_gateways)
+    a_plan_is_one_to_one(answers, orders, holders, spare_gateways)
+  }
+
   a_merger_builds_the_plan(merged, holders, answers)
 }
 

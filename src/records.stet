@@ -24,7 +24,11 @@ pub type Reason = out_of_range(Field) | bad_name | gateway_not_ascii | unreadabl
 pub type Field = vc4 | k | l | m | sts1 | group | vt2
 pub data Rejection { reason: Reason, text: Text, source: Source }
 
-pub type Records { pub readonly holders: List<Holder>, pub readonly rejections: List<Rejection> }
+pub type Records {
+  pub readonly holders: List<Holder>,
+  pub readonly rejections: List<Rejection>,
+  pub readonly spare_gateways: Set<Text>,  // The gateways are all that's kept of spare records.
+}
 
 // Restates the ranges without using the types that enforce them.
 spec fn is_in_range(numbers: Numbers) -> Bool {
@@ -131,10 +135,17 @@ pub spec fn is_rejection_of(rejection: Rejection, file: Str, line: Line) -> Bool
     and rejection.source.line == line.number
 }
 
+pub spec fn is_spare_at(gateway: Str, line: Line) -> Bool {
+  is_spare(line.content) and line.content is :record(record) and record.gateway == gateway.bytes
+}
+
 pub spec fn Records.accounts_for(self, file: Str, line: Line) -> Bool {
   is_held = any holder in @holders { is_holder_of(holder, file, line) }
   is_listed = any rejection in @rejections { is_rejection_of(rejection, file, line) }
-  (is_held or not holds_a_slot(line.content)) and (is_listed or is_acceptable(line.content))
+  is_known = any gateway: Text { @spare_gateways.has(gateway) and is_spare_at(gateway, line) }
+  (is_held or not holds_a_slot(line.content))
+    and (is_listed or is_acceptable(line.content))
+    and (is_known or not is_spare(line.content))
 }
 
 fn position_of(numbers: Numbers) -> Position {
@@ -184,7 +195,9 @@ fn holder_of(content: Content, source: Source) -> Holder {
   }
 }
 
-pub fn Records.new() -> Records { Records { holders: [], rejections: [] } }
+pub fn Records.new() -> Records {
+  Records { holders: [], rejections: [], spare_gateways: Set() }
+}
 
 fn Records.reject(edit self, reason: Reason, line: Line, source: Source) {
   @rejections.push(Rejection { reason, text: line.text.utf8_lossy(), source })
@@ -209,6 +222,11 @@ pub fn Records.add(edit self, file: Str, line: Line) {
       and is_rejection_of(rejection, file, line)
   }
 
+  claim every gateway: Text {
+    @spare_gateways.has(gateway)
+      == ((old @spare_gateways).has(gateway) or is_spare_at(gateway, line))
+  }
+
   source = Source { file, line: line.number }
   holder = holder_of(line.content, source) catch reason {
     @reject(reason, line, source)
@@ -216,7 +234,10 @@ pub fn Records.add(edit self, file: Str, line: Line) {
   }
 
   // This comes after the checks, since a faulty line is listed even if it says SPARE.
-  if holder.name == spare_name { return }
+  if holder.name == spare_name {
+    @spare_gateways.add(holder.gateway)
+    return
+  }
 
   if holder.name is none { @reject(:bad_name, line, source) }
   @holders.push(holder)

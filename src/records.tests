@@ -17,7 +17,7 @@ fn is_listed(records: Records, reason: Reason) -> Bool {
 
 fn is_rejected(content: Content, reason: Reason) -> Bool {
   records = records_of(content)
-  is_listed(records, reason) and records.holders.is_empty()
+  is_listed(records, reason) and records.holders.is_empty() and records.spare_gateways.is_empty()
 }
 
 fn is_rejected_but_holds_its_slot(circuit: [u8]) -> Bool {
@@ -102,10 +102,11 @@ test "a line that the C module couldn't parse is rejected" {
   expect is_rejected(:fault(fault), :unreadable(fault))
 }
 
-test "a spare record holds no slot, and isn't listed" {
+test "a spare record holds no slot and isn't listed, but its gateway is kept" {
   numbers = each(Numbers.sdh(256, 3, 7, 3), Numbers.sonet(1, 1, 1))
   records = records_of(record(numbers, circuit: "SPARE"))
   expect records.holders.is_empty() and records.rejections.is_empty()
+  expect records.spare_gateways.keys() == ["GW"]
 }
 
 test "a name that's only like SPARE is a circuit's" {

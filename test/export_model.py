@@ -82,8 +82,8 @@ def parse(line, source):
 
 
 def read(exports):
-    """Returns the records that hold a slot, and the text of each rejection."""
-    holders, rejections = [], []
+    """Returns the records that hold a slot, the spare ones, and the text of each rejection."""
+    holders, spares, rejections = [], [], []
     for name, export in sorted(exports.items()):
         file = UNSAFE.sub("\ufffd", name.decode(errors="surrogateescape"))
         for number, line in enumerate(export.removeprefix(BYTE_ORDER_MARK).splitlines(), 1):
@@ -92,14 +92,13 @@ def read(exports):
                 continue
             try:
                 record = parse(line, f"{file}:{number}")
-                if record.circuit != "SPARE":
-                    holders.append(record)
+                (spares if record.circuit == "SPARE" else holders).append(record)
             except Rejected as reason:
                 shown = UNSAFE.sub("\ufffd", line.decode(errors="replace"))
                 rejections.append(f"\n{file}:{number}: {reason}\n  {shown}\n")
                 if reason.holds:
                     holders.append(reason.holds)
-    return holders, rejections
+    return holders, spares, rejections
 
 
 def sonet_words(index):
@@ -121,7 +120,7 @@ def difference_of(ends):
 
 def lists_of(exports):
     """Returns each list's title, with the text of its entries."""
-    holders, rejections = read(exports)
+    holders, _, rejections = read(exports)
     by_circuit, by_place = collections.defaultdict(list), collections.defaultdict(list)
     for holder in holders:
         by_place[holder.gateway, holder.index].append(holder)

@@ -30,12 +30,12 @@ def orders_in(text):
     return orders
 
 
-def slot_for(circuit, gateway, first, last, holders, given):
+def slot_for(circuit, gateway, first, last, holders, spares, given):
     """Returns the slot's index and the networks that have it, or the reason for a refusal."""
     here = [holder for holder in holders if holder.gateway == gateway]
     own = [holder for holder in here if holder.circuit == circuit]
     allowed = range(63 * (first - 1), 63 * last)
-    if all(holder.circuit == UNNAMED for holder in here):
+    if all(holder.circuit == UNNAMED for holder in here) and gateway not in spares:
         return "unknown gateway"
     if not own:
         taken = {holder.index for holder in here} | given[gateway]
@@ -54,10 +54,11 @@ reached = collections.Counter()
 
 def plan_for(exports, orders):
     """Returns the exit code and the plan."""
-    holders, rejections = read(exports)
+    holders, spare_records, rejections = read(exports)
+    spares = {record.gateway for record in spare_records}
     given, lines, code = collections.defaultdict(set), [], int(bool(rejections))
     for circuit, ranges in orders.items():
-        slots = {at: slot_for(circuit, at, *vc4s, holders, given) for at, vc4s in ranges.items()}
+        slots = {at: slot_for(circuit, at, *ranges[at], holders, spares, given) for at in ranges}
         if refusals := [(at, slot) for at, slot in slots.items() if isinstance(slot, str)]:
             lines.append("# %s: refused at %s: %s" % (circuit, *refusals[0]))
             reached[refusals[0][1]] += 1
@@ -155,6 +156,21 @@ for seed in range(300):
         crossed = rng.sample(GATEWAYS, rng.randint(1, 3))
         orders.append(order(circuit, [(at, *rng.choice(ranges)) for at in crossed]))
     check(f"crowded{seed}", scatter(rng, lines), joined(rng, orders))
+
+# Spare records meet the others in a few slots, and are often all that makes a gateway known.
+for seed in range(200):
+    rng = random.Random(seed)
+    lines = [b"# A comment"]
+    for _ in range(rng.randrange(10)):
+        circuit = rng.choice(["SPARE", "SPARE", "SPARE", "Spare", "a", ""])
+        pair = both_ends(rng.choice(GATEWAYS), circuit, rng.choice([0, 1, 2, 63]))
+        lines += rng.choice([pair, pair * 2, pair[:1], pair[1:], [damage(rng, pair[0])]])
+
+    orders = []
+    for circuit in rng.sample(["Spare", "SPARE 1", "a", "b"], rng.randint(1, 4)):
+        crossed = rng.sample(GATEWAYS, rng.randint(1, 2))
+        orders.append(order(circuit, [(at, rng.choice([1, 1, 2]), 2) for at in crossed]))
+    check(f"spare{seed}", scatter(rng, lines), joined(rng, orders))
 
 exports = {b"all.csv": b"\n".join(both_ends("GW1", "a", 1) + both_ends("GW2", "b", 0))}
 for seed in range(600):

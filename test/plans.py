@@ -199,3 +199,77 @@ check("spare_order", sdh, sonet, orders, 2, err=f"slotmap: line 2 of the orders:
 
 # There may be no orders.
 check("no_orders", sdh, sonet, "", 0, "# Rejected records: 0\n")
+
+# A spare slot is free unless a record holds it, and isn't preferred.
+sdh = """\
+SDH,NYC-1,A,1,1-1-1
+SDH,NYC-1,HALF,1,1-1-2
+SDH,NYC-1,SPARE,1,1-2-1
+SDH,NYC-1,SPARE,1,1-2-2
+"""
+sonet = """\
+SONET,NYC-1,A,1,1,1
+SONET,NYC-1,SPARE,1,1,1
+SONET,NYC-1,SPARE,1,1,2
+SONET,NYC-1,SPARE,1,2,1
+"""
+orders = """\
+ORDER,N1,NYC-1,1,1
+ORDER,N2,NYC-1,1,1
+ORDER,HALF,NYC-1,1,1
+ORDER,A,NYC-1,1,1
+"""
+check("spare", sdh, sonet, orders, 0, """\
+# N1: filled
+SDH,NYC-1,N1,1,1-1-3
+SONET,NYC-1,N1,1,1,3
+# N2: filled
+SDH,NYC-1,N2,1,1-2-1
+SONET,NYC-1,N2,1,2,1
+# HALF: filled
+SONET,NYC-1,HALF,1,1,2
+# A: filled
+# Rejected records: 0
+""")
+
+# One spare record makes its gateway known, unless it's rejected.
+sdh = """\
+SDH,BOS-1,SPARE,9,2-2-2
+SDH,CHI-1,SPARE,1
+"""
+sonet = "SONET,DAL-1,SPARE,4,1,1\n"
+orders = """\
+ORDER,N1,BOS-1,1,4,DAL-1,2,2
+ORDER,N2,BOS-1,1,4,CHI-1,1,4
+ORDER,N3,bos-1,1,4
+ORDER,N4,BOS-1,1,4
+"""
+check("opened", sdh, sonet, orders, 1, """\
+# N1: filled
+SDH,BOS-1,N1,1,1-1-1
+SONET,BOS-1,N1,1,1,1
+SDH,DAL-1,N1,2,1-1-1
+SONET,DAL-1,N1,4,1,1
+# N2: refused at CHI-1: unknown gateway
+# N3: refused at bos-1: unknown gateway
+# N4: filled
+SDH,BOS-1,N4,1,1-1-2
+SONET,BOS-1,N4,1,1,2
+# Rejected records: 1
+# sdh.csv:2: expected SDH,gateway,circuit,VC-4,K-L-M
+""")
+
+# Marking a slot spare doesn't free it from a rejected record that holds it.
+sdh = """\
+SDH,NYC-1,,1,1-1-1
+SDH,NYC-1,SPARE,1,1-1-1
+"""
+sonet = "SONET,NYC-1,SPARE,1,1,1\n"
+orders = "ORDER,N1,NYC-1,1,1\n"
+check("spare_and_unnamed", sdh, sonet, orders, 1, """\
+# N1: filled
+SDH,NYC-1,N1,1,1-1-2
+SONET,NYC-1,N1,1,1,2
+# Rejected records: 1
+# sdh.csv:1: the gateway and the circuit must each have a name in printable UTF-8
+""")
