@@ -54,6 +54,22 @@ fn read_export(folder: grants.Readable, name: [u8], edit records: Records) {
   claim before Records.add(_, file, _) { file == system.decode_file_name(name) }
   claim if succeeds { last Exports.next returned none }
 
+  // It accounts for this export's lines, and keeps what came from the earlier ones.
+  claim if succeeds {
+    every Exports.next(_) returned answer {
+      if answer is some(line) { records.accounts_for(system.decode_file_name(name), line) }
+    }
+  }
+
+  claim every holder in old records.holders { records.holders.has(holder) }
+  claim every rejection in old records.rejections { records.rejections.has(rejection) }
+  claim if succeeds {
+    every gateway: Text {
+      records.spare_gateways.has(gateway)
+        == ((old records.spare_gateways).has(gateway) or has_spare_record(gateway))
+    }
+  }
+
   file = system.decode_file_name(name)
   {
     var reader = Reader.open(folder, name)
@@ -72,7 +88,7 @@ fn read_exports(folder: grants.Readable) -> Records {
     }
   }
 
-  // No holder, rejection or spare record's gateway is left out, and none is made up.
+  // No line is left off the holders or the rejections if it belongs there, and none is made up.
   claim if succeeds {
     every Exports.next(_) returned answer {
       if answer is some(line) {
@@ -91,7 +107,7 @@ fn read_exports(folder: grants.Readable) -> Records {
 
   claim if succeeds {
     every gateway: Text {
-      if result.spare_gateways.has(gateway) { has_spare_record(gateway) }
+      result.spare_gateways.has(gateway) == has_spare_record(gateway)
     }
   }
 
@@ -110,6 +126,15 @@ fn read_exports(folder: grants.Readable) -> Records {
   in_order = names.sorted()
   for at, name in in_order {
     invariant every done in in_order[..at] { read_export(name: done) returned _ }
+    invariant every Exports.next(_) returned answer {
+      if answer is some(line) {
+        any file: Text { records.accounts_for(file, line) }
+      }
+    }
+
+    invariant every gateway: Text {
+      records.spare_gateways.has(gateway) == has_spare_record(gateway)
+    }
 
     read_export(folder, name, edit records)
   }

@@ -209,6 +209,10 @@ fn Taken.first_free(self, crossing: Crossing) -> Place? {
 
   // Nothing is taken yet at a gateway that has only spare records.
   gateway = @gateways.get(crossing.gateway) else Gateway.new()
+  prove every other: Place {
+    if other.gateway == crossing.gateway { @has(other) == gateway.is_taken(other.slot.address()) }
+  }
+
   address = try gateway.first_free(crossing.first, crossing.last)
   Place { gateway: crossing.gateway, slot: address.slot() }
 }

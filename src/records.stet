@@ -29,6 +29,8 @@ pub type Records {
   pub readonly rejections: List<Rejection>,
   pub readonly spare_gateways: Set<Text>,  // The gateways are all that's kept of spare records.
 }
+  // Every row, disagreement and shared slot is made of holders, so none of them shows a spare.
+  claim every holder in @holders { holder.name != "SPARE" }
 
 // Restates the ranges without using the types that enforce them.
 spec fn is_in_range(numbers: Numbers) -> Bool {
@@ -142,10 +144,7 @@ pub spec fn is_spare_at(gateway: Str, line: Line) -> Bool {
 pub spec fn Records.accounts_for(self, file: Str, line: Line) -> Bool {
   is_held = any holder in @holders { is_holder_of(holder, file, line) }
   is_listed = any rejection in @rejections { is_rejection_of(rejection, file, line) }
-  is_known = any gateway: Text { @spare_gateways.has(gateway) and is_spare_at(gateway, line) }
-  (is_held or not holds_a_slot(line.content))
-    and (is_listed or is_acceptable(line.content))
-    and (is_known or not is_spare(line.content))
+  (is_held or not holds_a_slot(line.content)) and (is_listed or is_acceptable(line.content))
 }
 
 fn position_of(numbers: Numbers) -> Position {
@@ -225,6 +224,11 @@ pub fn Records.add(edit self, file: Str, line: Line) {
   claim every gateway: Text {
     @spare_gateways.has(gateway)
       == ((old @spare_gateways).has(gateway) or is_spare_at(gateway, line))
+  }
+
+  // Whatever else is in it, a record that says SPARE neither takes a slot nor frees one.
+  claim if line.content is :record(record) and record.circuit == "SPARE" {
+    @holders == old @holders
   }
 
   source = Source { file, line: line.number }

@@ -314,3 +314,27 @@ pub fn Sheet.of(holders: [Holder]) -> Sheet {
     clashes: clashes_in(holders),
   }
 }
+
+// Each of the holders is among the others too, though perhaps from another file or line.
+spec fn are_among(holders: [Holder], others: [Holder]) -> Bool {
+  every holder in holders {
+    any other in others {
+      other.gateway == holder.gateway
+        and other.name == holder.name
+        and other.position == holder.position
+    }
+  }
+}
+
+// Adding spare records leaves the same holders, but it can move them to other lines. The two
+// lists can be swapped, so no row is gained either.
+pub proof fn moving_records_changes_no_row(holders: [Holder], moved: [Holder]) {
+  require are_among(holders, moved), are_among(moved, holders)
+  claim every row in Sheet.of(holders).cross_connects {
+    Sheet.of(moved).cross_connects.has(row)
+  } by {
+    prove agrees(holders, row.circuit, row.slot) and is_alone(holders, row.circuit, row.slot)
+    prove agrees(moved, row.circuit, row.slot)
+    prove is_alone(moved, row.circuit, row.slot)
+  }
+}
