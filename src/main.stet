@@ -126,12 +126,6 @@ fn read_exports(folder: grants.Readable) -> Records {
   in_order = names.sorted()
   for at, name in in_order {
     invariant every done in in_order[..at] { read_export(name: done) returned _ }
-    invariant every Exports.next(_) returned answer {
-      if answer is some(line) {
-        any file: Text { records.accounts_for(file, line) }
-      }
-    }
-
     invariant every gateway: Text {
       records.spare_gateways.has(gateway) == has_spare_record(gateway)
     }

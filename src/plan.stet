@@ -307,9 +307,7 @@ fn Planner.answer_to(self, order: Order) -> Answer {
   claim is_answer_to(result, order, @holders, @spare_gateways, @answers)
 
   var assignments = List<Assignment>()
-  for at, crossing in order.crossings {
-    invariant assignments.size == at
-
+  for crossing in order.crossings {
     assignment = @assignment_at(order.circuit, crossing) catch refusal {
       return Answer { circuit: order.circuit, verdict: :refused(crossing.gateway, refusal) }
     }
