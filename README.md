@@ -54,12 +54,27 @@ A record that's rejected only for its circuit's name still holds its slot. If an
 
 The C module that parses the exports is in legacy/, and src/exports.c connects it to the rest. Only that module reads them.
 
+## Spare records
+An element manager may export an unused slot with `SPARE` as its circuit:
+
+    SDH,NYC-1,SPARE,1,1-1-2
+    SONET,NYC-1,SPARE,1,1,2
+
+slotmap passes over such a record. It's no circuit's end and holds no slot, it's never shown or counted, and it doesn't affect the exit code. It needs no partner in the other network, and may be repeated. Nor does it contradict another record of the same slot, which stays held, so a saved plan works while the exports still call its slots spare. A free slot needn't be marked, and `--assign` doesn't prefer one that is.
+
+The circuit has to be exactly `SPARE`, apart from blanks around it, so `Spare` and `SPARE 1` are ordinary circuits. A line with a wrong form, a number out of range or a bad gateway name is rejected and listed even if it says `SPARE`, and isn't a spare record.
+
+**To open a new gateway** to `--assign`, give it one spare record, in either network and any slot. Orders can then have that slot or any other in their range.
+
+    echo 'SDH,BOS-1,SPARE,1,1-1-1' > FOLDER/.bos-1.csv
+    mv FOLDER/.bos-1.csv FOLDER/bos-1.csv
+
 ## Finding slots for ordered circuits
 With `--assign`, slotmap reads orders from standard input, and prints a plan in place of the sheet and its lists. It changes no file. Each order has a line:
 
     ORDER,circuit,gateway,first VC-4,last VC-4
 
-Repeat the last three fields for each further gateway that the circuit crosses. The range is inclusive, and gives the VC-4s that may be used there.
+Repeat the last three fields for each further gateway that the circuit crosses. The range is inclusive, and gives the VC-4s that may be used there. A line that orders a circuit called `SPARE` is bad, since its records would be passed over.
 
     printf 'ORDER,LON-NYC 003,NYC-1,1,4\nORDER,PAR-CHI 002,NYC-1,1,4\n' > orders.csv
     out/slotmap testdata/example --assign < orders.csv
@@ -75,7 +90,7 @@ SONET,NYC-1,LON-NYC 003,1,1,2
 
 Orders are taken in turn. At a gateway where a circuit has no accepted record, it gets the first free slot in the range, and both networks need a record. Where it has one, it keeps its slot, and only a network that lacks it needs a record. An order is filled at all of its gateways or at none, and these are the reasons for refusing it, in order:
 
-1. `unknown gateway`: no accepted record names it.
+1. `unknown gateway`: no accepted record names it, not even a spare one.
 2. `its ends are in different slots`: the circuit's accepted records there name more than one, even within one network.
 3. `its slot is shared`: the sheet would list it as shared.
 4. `its slot is outside those VC-4s`.
@@ -87,6 +102,7 @@ It exits with 1 if an order was refused or a record rejected, and otherwise with
 
 ## Limits
 - A record with a wrong form, a number out of range or a bad gateway name holds nothing, since its slot would be a guess. It's listed as rejected, but another circuit can be placed in the slot that it meant, and a plan can give that slot out.
+- A real circuit that's called `SPARE` is passed over too, with nothing listed, and its slots look free.
 - An export needs no end marker. One that stops after a whole record passes for complete, so it can hide a shared slot or make a taken one look free, with nothing listed.
 - A circuit that moves from one export to another during a run can be missed, with nothing listed.
 - Only 2-megabit circuits are recorded, and none that fills a whole VC-4. So a plan takes such a VC-4 for empty, as it does one that the line doesn't have, and an order's range has to leave them out.
@@ -99,20 +115,22 @@ The proofs begin with the lines that the C module returns, whatever they hold, a
 - Different TU-12 addresses get different slots, each inside its own VC-4's STS-3c. Mapping a slot back gives the same VC-4 and K-L-M.
 
 **Records**
-- A record is accepted exactly when its numbers are in range, its gateway's name is printable ASCII, its circuit's is printable UTF-8, and neither is empty. It keeps its names, numbers, file and line.
+- A record is accepted exactly when its numbers are in range, its gateway's name is printable ASCII, its circuit's is printable UTF-8, and neither is empty. It keeps its names, numbers, file and line, unless it's spare.
+- An accepted record whose circuit is `SPARE` is no circuit's end, holds no slot and is on no list. All that's kept of it is its gateway, which it makes known.
+- So marking a slot spare never frees it from a record that holds it. Nor does adding spare records change which circuits are on the sheet, or their slots, even if it moves other records to new lines.
 - Any other line is rejected, and is no circuit's end. Its rejection has its file, line and text, and a reason that's true of it, such as the first number that's out of range. If the C module couldn't parse the line, the reason is the one that the module gave.
 - A rejected record holds its slot exactly when all that's wrong is its circuit's name. So one whose numbers are out of range is never mapped, and keeps no circuit off the sheet by holding a slot.
 
 **The sheet**
 - No two rows have the same slot at the same gateway, and no circuit has two rows at one gateway.
 - Every row's gateway has a name in printable ASCII.
-- No row is in a slot whose gateway and numbers are in a record with any other circuit name, whether that record was accepted or rejected.
+- No row is in a slot whose gateway and numbers are in a record with any other circuit name but `SPARE`, whether that record was accepted or rejected.
 - A circuit is placed exactly when both networks' accepted records have it in one slot and no other, and no other circuit or rejected record holds that slot.
 - Every circuit whose ends disagree is listed once, with the right reason and exactly its own ends. Every slot that a circuit shares with another, or with a rejected record, is listed once, with exactly the records that hold it. Nothing else is on those two lists.
-- So every accepted record is on the sheet or on one of those lists, and no row is in a slot that's listed as shared.
+- So every accepted record but a spare one is on the sheet or on one of those lists, and no row is in a slot that's listed as shared.
 
 **The plan**
-- Orders that are accepted have names that an export would accept and no backwards range, and repeat no circuit, nor any gateway within one order. Which lines are accepted, and what's read from them, is only tested.
+- Orders that are accepted have names that an export would accept and no backwards range, call no circuit `SPARE`, and repeat no circuit, nor any gateway within one order. Which lines are accepted, and what's read from them, is only tested.
 - Each order gets one answer, in turn. It's refused exactly when one of the five reasons applies at one of its gateways, and then at the first such gateway, for the first reason.
 - Otherwise, at each of its gateways, it keeps its slot or gets the first in its range that no record holds and no earlier filled order got. So a refused order takes no slot. A network is asked for a record exactly when it lacks one.
 - If the records that a plan asks for are added to those it was made from, every filled order's circuit is on the sheet, at each of its gateways and within its range. Every old row stays as it was, and neither the disagreements nor the shared slots gain an entry or a record. That the printed plan reads back as those records, with none rejected, is only tested.
@@ -131,10 +149,10 @@ The proofs don't rule out a crash, as when memory runs out.
 - How the orders' bytes become lines, names and numbers, and which bad line is reported.
 - That the exports are read once each and in order, and that a wrong command line exits with 2.
 
-test/model.py compares every line that the built program prints, and its exit code, with a separate model. It tries folders of several exports that are damaged or cut short, that crowd circuits and badly named records into a few slots, and that fill eight gateways. test/plan_model.py does the same for plans, on nearly full VC-4s and damaged orders, and also tries orders that fill eight gateways. It then saves each plan in its folder, and compares the sheets from before and after.
+test/model.py compares every line that the built program prints, and its exit code, with a separate model. It tries folders of several exports that are damaged or cut short, that crowd circuits, spare records and badly named ones into a few slots, and that fill eight gateways. test/plan_model.py does the same for plans, on nearly full VC-4s, gateways that have only spare records and damaged orders, and also tries orders that fill eight gateways. It then saves each plan in its folder, and compares the sheets from before and after.
 
 ## What's checked at run time
 The C module runs in a sandbox, where it can read only the folder that you name and the system's own programs and libraries. It can't write files or use the network, and package.stet refuses a build that leaves the sandbox out. Each of its answers is checked against its type.
 
 ## Speed
-A million circuits (64 full gateways) took about 11 seconds and 1.4 GB. Orders that fill eight gateways took under a second, and a million orders about 2 seconds and 0.4 GB, on top of the time and memory for reading the exports.
+A million circuits (64 full gateways) took about 11 seconds and 1.4 GB, and as many slots that both networks mark spare about 6 seconds and 17 MB. Orders that fill eight gateways took under a second, and a million orders about 2 seconds and 0.4 GB, on top of the time and memory for reading the exports.
