@@ -109,7 +109,9 @@ It exits with 1 if an order was refused or a record rejected, and otherwise with
 - The orders need no end marker either, so a last line that's cut from `1,256` to `1,25` passes for whole.
 
 ## What's proved
-The proofs begin with the lines that the C module returns, whatever they hold, and with the orders once they're parsed. They end with the four lists or the plan, before they're turned into text.
+The proofs begin with the lines that the C module returns, whatever they hold, and with the orders once they're parsed. They end with the sheet and its three lists, or the plan, before they're turned into text.
+
+Below, a record is a line that the module could split into names and numbers. A line with the wrong form, such as one with a comma in its circuit's name, is listed as rejected but protects no slot. A circuit that crosses several gateways is judged separately at each.
 
 **The mapping**
 - Different TU-12 addresses get different slots, each inside its own VC-4's STS-3c. Mapping a slot back gives the same VC-4 and K-L-M.
@@ -118,27 +120,27 @@ The proofs begin with the lines that the C module returns, whatever they hold, a
 - A record is accepted exactly when its numbers are in range, its gateway's name is printable ASCII, its circuit's is printable UTF-8, and neither is empty. It keeps its names, numbers, file and line, unless it's spare.
 - An accepted record whose circuit is `SPARE` is no circuit's end, holds no slot and is on no list. All that's kept of it is its gateway, which it makes known.
 - So marking a slot spare never frees it from a record that holds it. Nor does adding spare records change which circuits are on the sheet, or their slots, even if it moves other records to new lines.
-- Any other line is rejected, and is no circuit's end. Its rejection has its file, line and text, and a reason that's true of it, such as the first number that's out of range. If the C module couldn't parse the line, the reason is the one that the module gave.
+- Every line that isn't accepted is rejected, and is no circuit's end. Its rejection has its file, line and text, and a reason that's true of it, such as the first number that's out of range. If the C module couldn't parse the line, the reason is the one that the module gave.
 - A rejected record holds its slot exactly when all that's wrong is its circuit's name. So one whose numbers are out of range is never mapped, and keeps no circuit off the sheet by holding a slot.
 
 **The sheet**
 - No two rows have the same slot at the same gateway, and no circuit has two rows at one gateway.
 - Every row's gateway has a name in printable ASCII.
-- No row is in a slot whose gateway and numbers are in a record with any other circuit name but `SPARE`, whether that record was accepted or rejected.
+- No circuit is placed in a slot that another circuit's record names, even if that record was rejected for its circuit's name. A spare record doesn't count.
 - A circuit is placed exactly when both networks' accepted records have it in one slot and no other, and no other circuit or rejected record holds that slot.
-- Every circuit whose ends disagree is listed once, with the right reason and exactly its own ends. Every slot that a circuit shares with another, or with a rejected record, is listed once, with exactly the records that hold it. Nothing else is on those two lists.
+- Every circuit whose ends disagree is listed once, with the right reason and exactly its own ends. Every slot that a circuit shares with another, or with a rejected record that holds it, is listed once, with exactly the records that hold it. Nothing else is on those two lists.
 - So every accepted record but a spare one is on the sheet or on one of those lists, and no row is in a slot that's listed as shared.
 
 **The plan**
-- Orders that are accepted have names that an export would accept and no backwards range, call no circuit `SPARE`, and repeat no circuit, nor any gateway within one order. Which lines are accepted, and what's read from them, is only tested.
-- Each order gets one answer, in turn. It's refused exactly when one of the five reasons applies at one of its gateways, and then at the first such gateway, for the first reason.
+- An accepted order has printable names, in ASCII for its gateways, and no backwards range. It doesn't call its circuit `SPARE`, name a gateway twice, or repeat another order's circuit. Which lines are accepted, and what's read from them, is only tested.
+- Each order gets one answer, in turn. It's refused exactly when one of the five reasons above applies at one of its gateways, and then at the first such gateway, for the first reason.
 - Otherwise, at each of its gateways, it keeps its slot or gets the first in its range that no record holds and no earlier filled order got. So a refused order takes no slot. A network is asked for a record exactly when it lacks one.
 - If the records that a plan asks for are added to those it was made from, every filled order's circuit is on the sheet, at each of its gateways and within its range. Every old row stays as it was, and neither the disagreements nor the shared slots gain an entry or a record. That the printed plan reads back as those records, with none rejected, is only tested.
 
 **The command**
 - Given a good command line without `--assign`, it writes a sheet exactly when the C module found exports, and read each to its end without an error. The sheet and the lists are made from every line that the module returned, and from no others.
-- Once the sheet is written, the exit code is 0 if no record was rejected and every circuit was placed, and otherwise 1. It's 2 if the exports can't be read, and 3 if the write fails.
-- With `--assign`, it writes a plan exactly when the exports were read in that way, and the orders were read and accepted. The plan is made from all of both. The exit code is then 1 if an order was refused or a record rejected, and otherwise 0. It's 2 if the exports or the orders can't be read or a line is bad, and 3 if the write fails.
+- Once the sheet is written, the exit code is 0 if no line was rejected and every circuit was placed, and otherwise 1. It's 2 if the exports can't be read, and 3 if the write fails.
+- With `--assign`, it writes a plan exactly when the exports were read in that way, and the orders were read and accepted. The plan is made from every line that the module returned, and every order that was parsed. The exit code is then 1 if an order was refused or a line of the exports rejected, and otherwise 0. It's 2 if the exports or the orders can't be read or a line is bad, and 3 if the write fails.
 
 The proofs don't rule out a crash, as when memory runs out.
 
