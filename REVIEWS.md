@@ -21,3 +21,32 @@ README.md or NOTES.md names each of these, so none counts as a bug. I saw each o
 7. **A real circuit called `SPARE` loses its slot** to the next order, with exit code 0.
 8. **An order that's cut short can pass for whole.** With VC-4s 1 to 25 full, `ORDER,N,G,1,256` is filled, but cut to `ORDER,N,G,1,25` it's refused with `no free slot`.
 9. **A record with the wrong form holds no slot, and a comma in a circuit's name is enough.** Both networks had `"Acme, Inc"` in 1-1-1, as in `SDH,G,"Acme, Inc",1,1-1-1`, and a plan gave that slot to a new order. It listed the two rejections and exited with 1, but didn't connect them with the slot. Likewise the sheet places A in a slot that `SDH,G,B,1,1-1-1,` names. Should a rejected line stop a plan?
+
+## 2027-01-07, at 424b2f6
+No bug found. The code is the same as at the review above, so I looked where that one didn't.
+
+### What I tried
+- The release build, made as README.md says. I ordered 1,111,855 circuits, one for each character that a name may have, with that character at its start, middle and end. Once the plan was saved, each was on the sheet under its own name and in the right slot. Each of the 207 unprintable characters made an order bad, and no byte in an export's name put a record in a plan.
+- An error injected at each listing, opening and reading of two exports. Each gave exit code 2 and no sheet. A sheet that outgrew a limit on file size gave 3.
+- Signals to the program and to the C module's process, early and late in a run. Also non-blocking pipes, orders typed at a terminal, one core, and twelve runs at once. No run printed a wrong or partial sheet.
+- Drops by rename during 2,500 runs on ext4, and 156,000 listings by the C module alone on tmpfs. No export was missed or listed twice. Network file systems are still untried.
+- Exports in UTF-16, UTF-32, EBCDIC and gzip, 200 MB of random bytes, and 2.2 GB of zeros. Each was listed as rejected, with exit code 1.
+- 300,000 gateways, 500,000 orders for one free slot, and 200,000 circuits in one slot, in at most 2 s each.
+
+### More gaps for the owner to decide
+These follow from rules in README.md or NOTES.md, so none counts as a bug. I saw each one happen. Only 15 and 16 give any warning.
+
+10. **Running the same orders again, and saving over their plan, frees its slots.** `ORDER,N,G,1,1` got 1-1-2, and I saved that plan. The second plan said `# N: filled` and had no records. Once it replaced the first, `ORDER,M,G,1,1` got 1-1-2 too, with exit code 0. Should a plan say which slot a circuit keeps?
+11. **An export that fails before its first record passes for one with none,** unless it has zero bytes. With only a byte-order mark in it, or the cut header `# Export of NY`, it's accepted, and the exit code is 0. A plan takes its slots for free. An end marker, as in gap 1, would catch this too.
+12. **A comment can swallow a whole export.** One that began with `# h`, and whose lines ended with U+0085, U+2028 or a form feed, was read as one comment. Its circuit's slot went to a new order, with exit code 0. Should a comment that has such a character be rejected?
+13. **An order whose name only looks like a built circuit's gets a second slot.** With `A` in 1-1-1, an order for `A` followed by a no-break space got 1-1-2, with exit code 0. So did an order for `Zürich` whose ü was two code points, where the export's was one.
+14. **An old export keeps a ceased circuit on the sheet.** With A in 1-1-1 in one export, and that slot `SPARE` in both networks in another, A is placed, and the exit code is 0. The ticket asks for this, but README.md doesn't tell users to remove old exports. They cost time too: 365 daily copies of one full gateway took 60 s and 7 GB, for a sheet of 16,128 rows.
+15. **An order for a circuit whose own records were rejected is filled as if it were new.** With `SDH,G,N,1,1-8-1` and `SONET,G,N,1,8,1`, and a spare record at G, `ORDER,N,G,1,1` got 1-1-1. The plan lists the two rejections and exits with 1, but doesn't say that they're N's.
+16. **`| tee FOLDER/plan` spoils the folder, as `>` does.** It left an empty export, which stopped that run and the next. README.md warns only of `>`.
+
+### Also seen
+Each of these stops the run with no sheet, and neither README.md nor NOTES.md mentions it.
+- Replacing the whole folder during a run, by a rename or by changing a link to it, gives exit code 2 with a misleading `Permission denied`.
+- Root gets `Permission denied` for an export that only another user may read, though `cat` reads it.
+- The runtime refuses a folder on the system's shared-memory file system, with exit code 2. That's why only the C module was tried on tmpfs.
+- Under `ulimit -f 512` or less, even a two-line export gives a panic, with exit code 101 and `too many open files`. It works from `ulimit -f 1024`. I didn't count this as a bug, since it takes an unusually low limit and no input brings it on.
