@@ -146,10 +146,10 @@ fn print_plan(records: Records) -> u8 {
   claim before io.write_stdout(printed) {
     any io.read_stdin(_) returned given {
       any orders.parse(parsed) returned read {
-        answers = plan.answers_to(read, records.holders, records.spare_gateways)
+        answers = plan.answers_to(read, records)
         parsed == given
           and orders.are_sound(read)
-          and plan.is_plan_for(answers, read, records.holders, records.spare_gateways)
+          and plan.is_plan_for(answers, read, records)
           and printed == report.plan_of(answers, records.rejections).bytes
       }
     }
@@ -164,9 +164,7 @@ fn print_plan(records: Records) -> u8 {
   claim if io.write_stdout failed _ { result == 3 }
   claim if io.write_stdout returned _ {
     every orders.parse(_) returned read {
-      is_refused = any answer in plan.answers_to(read, records.holders, records.spare_gateways) {
-        answer.verdict is :refused(_, _)
-      }
+      is_refused = any answer in plan.answers_to(read, records) { answer.verdict is :refused(_, _) }
 
       result == if is_refused or records.rejections.size > 0 { 1 } else { 0 }
     }
@@ -177,7 +175,7 @@ fn print_plan(records: Records) -> u8 {
     return stop(:unreadable, "line {e.number} of the orders: {e.problem.message}")
   }
 
-  answers = plan.answers_to(ordered, records.holders, records.spare_gateways)
+  answers = plan.answers_to(ordered, records)
   io.write_stdout(report.plan_of(answers, records.rejections)) catch e {
     return stop(:output_lost, "the plan is incomplete: {e}")
   }

@@ -3,7 +3,7 @@ part plan_added
 
 import ./gateway { Gateway, comes_before }
 import ./orders { Crossing, Order, are_sound }
-import ./records { Circuit, Holder }
+import ./records { Circuit, Holder, Records }
 import ./sheet {
   CrossConnect, Place, Sheet, agrees, has_rival, is_alone, is_at, is_clash, place_of, slot_of,
 }
@@ -39,13 +39,13 @@ spec fn applies(
   refusal: Refusal,
   name: Str,
   crossing: Crossing,
-  holders: [Holder],
-  spare_gateways: Set<Text>,
+  records: Records,
   earlier: [Answer],
 ) -> Bool {
   gateway = crossing.gateway
+  holders = records.holders
   match refusal {
-    :unknown_gateway => not spare_gateways.has(gateway)
+    :unknown_gateway => not records.spare_gateways.has(gateway)
       and every holder in holders { holder.gateway != gateway or holder.name is none }
     :different_slots => any a in holders {
       any b in holders {
@@ -69,27 +69,16 @@ spec fn is_first_reason(
   refusal: Refusal,
   name: Str,
   crossing: Crossing,
-  holders: [Holder],
-  spare_gateways: Set<Text>,
+  records: Records,
   earlier: [Answer],
 ) -> Bool {
-  applies(refusal, name, crossing, holders, spare_gateways, earlier) and every other: Refusal {
-    if applies(other, name, crossing, holders, spare_gateways, earlier) {
-      Int(refusal) <= Int(other)
-    }
+  applies(refusal, name, crossing, records, earlier) and every other: Refusal {
+    if applies(other, name, crossing, records, earlier) { Int(refusal) <= Int(other) }
   }
 }
 
-spec fn has_no_reason(
-  name: Str,
-  crossing: Crossing,
-  holders: [Holder],
-  spare_gateways: Set<Text>,
-  earlier: [Answer],
-) -> Bool {
-  every refusal: Refusal {
-    not applies(refusal, name, crossing, holders, spare_gateways, earlier)
-  }
+spec fn has_no_reason(name: Str, crossing: Crossing, records: Records, earlier: [Answer]) -> Bool {
+  every refusal: Refusal { not applies(refusal, name, crossing, records, earlier) }
 }
 
 spec fn is_first_free(
@@ -119,14 +108,14 @@ spec fn is_assignment_for(
   assignment: Assignment,
   name: Str,
   crossing: Crossing,
-  holders: [Holder],
-  spare_gateways: Set<Text>,
+  records: Records,
   earlier: [Answer],
 ) -> Bool {
   place = assignment.place
+  holders = records.holders
   place.gateway == crossing.gateway
     and is_in_range(place.slot, crossing)
-    and has_no_reason(name, crossing, holders, spare_gateways, earlier)
+    and has_no_reason(name, crossing, records, earlier)
     and needs_what_it_lacks(assignment, name, holders)
     and if (any end in holders { is_end(end, name, place.gateway) }) {
       every end in holders {
@@ -138,37 +127,24 @@ spec fn is_assignment_for(
 }
 
 // The order is filled at all of its gateways, or refused at the first that has a reason.
-spec fn is_answer_to(
-  answer: Answer,
-  order: Order,
-  holders: [Holder],
-  spare_gateways: Set<Text>,
-  earlier: [Answer],
-) -> Bool {
+spec fn is_answer_to(answer: Answer, order: Order, records: Records, earlier: [Answer]) -> Bool {
   name = order.circuit
   answer.circuit == name and match answer.verdict {
     :filled(assignments) => assignments.size == order.crossings.size
       and every at, assignment in assignments {
-        is_assignment_for(assignment, name, order.crossings[at], holders, spare_gateways, earlier)
+        is_assignment_for(assignment, name, order.crossings[at], records, earlier)
       }
     :refused(gateway, refusal) => any at, crossing in order.crossings {
       crossing.gateway == gateway
-        and is_first_reason(refusal, name, crossing, holders, spare_gateways, earlier)
-        and every passed in order.crossings[..at] {
-          has_no_reason(name, passed, holders, spare_gateways, earlier)
-        }
+        and is_first_reason(refusal, name, crossing, records, earlier)
+        and every passed in order.crossings[..at] { has_no_reason(name, passed, records, earlier) }
     }
   }
 }
 
-pub spec fn is_plan_for(
-  answers: [Answer],
-  orders: [Order],
-  holders: [Holder],
-  spare_gateways: Set<Text>,
-) -> Bool {
+pub spec fn is_plan_for(answers: [Answer], orders: [Order], records: Records) -> Bool {
   answers.size == orders.size and every turn, answer in answers {
-    is_answer_to(answer, orders[turn], holders, spare_gateways, answers[..turn])
+    is_answer_to(answer, orders[turn], records, answers[..turn])
   }
 }
 
@@ -218,8 +194,7 @@ fn Taken.first_free(self, crossing: Crossing) -> Place? {
 }
 
 type Planner {
-  holders: [Holder],
-  spare_gateways: Set<Text>,
+  records: read Records,
   circuit_gateways: Set<Text>,
   by_circuit: Map<Circuit?, List<Holder>>,
   by_place: Map<Place, List<Holder>>,
@@ -228,26 +203,28 @@ type Planner {
 }
   claim every gateway: Text {
     @circuit_gateways.has(gateway)
-      == any holder in @holders { holder.gateway == gateway and holder.name is not none }
+      == any holder in @records.holders { holder.gateway == gateway and holder.name is not none }
   }
-  claim every holder in @holders {
+  claim every holder in @records.holders {
     @by_circuit.get(holder.circuit()) is some(ends) and ends.has(holder)
   }
   claim every circuit, ends in @by_circuit {
-    ends.size > 0 and every end in ends { @holders.has(end) and end.circuit() == circuit }
+    ends.size > 0 and every end in ends { @records.holders.has(end) and end.circuit() == circuit }
   }
-  claim every holder in @holders {
+  claim every holder in @records.holders {
     @by_place.get(place_of(holder)) is some(rivals) and rivals.has(holder)
   }
   claim every place, rivals in @by_place {
-    every rival in rivals { @holders.has(rival) and place_of(rival) == place }
+    every rival in rivals { @records.holders.has(rival) and place_of(rival) == place }
   }
-  claim every place: Place { @taken.has(place) != is_free(place, @holders, @answers) }
+  claim every place: Place {
+    @taken.has(place) != is_free(place, @records.holders, @answers)
+  }
 
-fn Planner.new(holders: [Holder], spare_gateways: Set<Text>) -> Planner {
-  claim result.holders == holders and result.spare_gateways == spare_gateways
-  claim result.answers.is_empty()
+fn Planner.new(records: Records) -> Planner {
+  claim identical(result.records, records) and result.answers.is_empty()
 
+  holders = records.holders
   var circuit_gateways = Set<Text>()
   for at, holder in holders {
     invariant every gateway: Text {
@@ -259,8 +236,7 @@ fn Planner.new(holders: [Holder], spare_gateways: Set<Text>) -> Planner {
   }
 
   Planner {
-    holders,
-    spare_gateways,
+    records,
     circuit_gateways,
     by_circuit: holders.group_by(holder => holder.circuit()),
     by_place: holders.group_by(holder => place_of(holder)),
@@ -271,15 +247,13 @@ fn Planner.new(holders: [Holder], spare_gateways: Set<Text>) -> Planner {
 
 fn Planner.assignment_at(self, name: Str, crossing: Crossing) -> Assignment {
   claim if succeeds {
-    is_assignment_for(result, name, crossing, @holders, @spare_gateways, @answers)
+    is_assignment_for(result, name, crossing, @records, @answers)
   }
 
-  claim if fails Refusal(refusal) {
-    is_first_reason(refusal, name, crossing, @holders, @spare_gateways, @answers)
-  }
+  claim if fails Refusal(refusal) { is_first_reason(refusal, name, crossing, @records, @answers) }
 
   gateway = crossing.gateway
-  if not (@circuit_gateways.has(gateway) or @spare_gateways.has(gateway)) {
+  if not (@circuit_gateways.has(gateway) or @records.spare_gateways.has(gateway)) {
     fail Refusal.unknown_gateway
   }
 
@@ -304,7 +278,7 @@ fn Planner.assignment_at(self, name: Str, crossing: Crossing) -> Assignment {
 
 // This takes no slot, so there's nothing to give back if a later gateway refuses the order.
 fn Planner.answer_to(self, order: Order) -> Answer {
-  claim is_answer_to(result, order, @holders, @spare_gateways, @answers)
+  claim is_answer_to(result, order, @records, @answers)
 
   var assignments = List<Assignment>()
   for crossing in order.crossings {
@@ -327,17 +301,16 @@ fn Taken.add_all(edit self, assignments: [Assignment]) {
 }
 
 fn Planner.add(edit self, take answer: Answer) {
-  claim @answers == old @answers + [answer] and @holders == old @holders
-  claim @spare_gateways == old @spare_gateways
+  claim @answers == old @answers + [answer] and identical(@records, old @records)
 
   if answer.verdict is :filled(assignments) { @taken.add_all(assignments) }
   @answers.push(answer)
 }
 
-pub fn answers_to(orders: [Order], holders: [Holder], spare_gateways: Set<Text>) -> List<Answer> {
-  claim is_plan_for(result, orders, holders, spare_gateways)
+pub fn answers_to(orders: [Order], records: Records) -> List<Answer> {
+  claim is_plan_for(result, orders, records)
 
-  var planner = Planner.new(holders, spare_gateways)
+  var planner = Planner.new(records)
   for order in orders { planner.add(planner.answer_to(order)) }
 
   planner.answers

@@ -41,10 +41,10 @@ spec fn is_merger(merged: [Holder], holders: [Holder], answers: [Answer]) -> Boo
 
 // Each of the public proofs below starts from this. print_plan, in main.stet, shows that the first
 // two parts are true of any plan that it prints.
-spec fn adds_plan(merged: [Holder], holders: [Holder], orders: [Order], answers: [Answer]) -> Bool {
+spec fn adds_plan(merged: [Holder], records: Records, orders: [Order], answers: [Answer]) -> Bool {
   are_sound(orders)
-    and (any spare_gateways: Set<Text> { is_plan_for(answers, orders, holders, spare_gateways) })
-    and is_merger(merged, holders, answers)
+    and is_plan_for(answers, orders, records)
+    and is_merger(merged, records.holders, answers)
 }
 
 // The circuit's old records at that gateway are all in the place, and no other record is.
@@ -79,49 +79,31 @@ proof fn an_assignment_fits(
   assignment: Assignment,
   name: Str,
   crossing: Crossing,
-  holders: [Holder],
-  spare_gateways: Set<Text>,
+  records: Records,
   earlier: [Answer],
 ) {
-  require is_assignment_for(assignment, name, crossing, holders, spare_gateways, earlier)
-  claim fits(assignment, name, holders)
+  require is_assignment_for(assignment, name, crossing, records, earlier)
+  claim fits(assignment, name, records.holders)
 
   // A new slot was free, and a kept one would have been refused if another record held it.
-  prove not applies(:shared_slot, name, crossing, holders, spare_gateways, earlier)
+  prove not applies(:shared_slot, name, crossing, records, earlier)
 }
 
-proof fn a_plan_fits(
-  answers: [Answer],
-  orders: [Order],
-  holders: [Holder],
-  spare_gateways: Set<Text>,
-) {
-  require is_plan_for(answers, orders, holders, spare_gateways)
-  claim all_fit(answers, holders)
+proof fn a_plan_fits(answers: [Answer], orders: [Order], records: Records) {
+  require is_plan_for(answers, orders, records)
+  claim all_fit(answers, records.holders)
 
   prove every turn, answer in answers {
-    every at, each in assignments_of(answer) { fits(each, answer.circuit, holders) }
+    every at, each in assignments_of(answer) { fits(each, answer.circuit, records.holders) }
   } by {
-    prove is_answer_to(answer, orders[turn], holders, spare_gateways, answers[..turn])
-    an_assignment_fits(
-      each,
-      answer.circuit,
-      orders[turn].crossings[at],
-      holders,
-      spare_gateways,
-      answers[..turn],
-    )
+    prove is_answer_to(answer, orders[turn], records, answers[..turn])
+    an_assignment_fits(each, answer.circuit, orders[turn].crossings[at], records, answers[..turn])
   }
 }
 
-proof fn a_plan_is_one_to_one(
-  answers: [Answer],
-  orders: [Order],
-  holders: [Holder],
-  spare_gateways: Set<Text>,
-) {
-  require are_sound(orders), is_plan_for(answers, orders, holders, spare_gateways)
-  require all_fit(answers, holders)
+proof fn a_plan_is_one_to_one(answers: [Answer], orders: [Order], records: Records) {
+  require are_sound(orders), is_plan_for(answers, orders, records)
+  require all_fit(answers, records.holders)
   claim is_one_to_one(answers)
 
   prove every i, one in answers {
@@ -132,7 +114,7 @@ proof fn a_plan_is_one_to_one(
 
   prove every turn, answer in answers {
     every each in assignments_of(answer) {
-      (any end in holders { is_end(end, answer.circuit, each.place.gateway) })
+      (any end in records.holders { is_end(end, answer.circuit, each.place.gateway) })
         or every i in 0..turn { not got(answers[i], each.place) }
     }
   }
@@ -176,29 +158,22 @@ spec fn adds_only_placed(merged: [Holder], holders: [Holder]) -> Bool {
     and every holder in merged { holders.has(holder) or is_placed(holder, merged) }
 }
 
-proof fn a_plan_is_built(merged: [Holder], holders: [Holder], orders: [Order], answers: [Answer]) {
-  require adds_plan(merged, holders, orders, answers)
-  claim all_built(answers, merged) and adds_only_placed(merged, holders)
+proof fn a_plan_is_built(merged: [Holder], records: Records, orders: [Order], answers: [Answer]) {
+  require adds_plan(merged, records, orders, answers)
+  claim all_built(answers, merged) and adds_only_placed(merged, records.holders)
 
-  prove every spare_gateways: Set<Text> {
-    if is_plan_for(answers, orders, holders, spare_gateways) {
-      all_fit(answers, holders) and is_one_to_one(answers)
-    }
-  } by {
-    a_plan_fits(answers, orders, holders, spare_gateways)
-    a_plan_is_one_to_one(answers, orders, holders, spare_gateways)
-  }
-
-  a_merger_builds_the_plan(merged, holders, answers)
+  a_plan_fits(answers, orders, records)
+  a_plan_is_one_to_one(answers, orders, records)
+  a_merger_builds_the_plan(merged, records.holders, answers)
 }
 
 pub proof fn filled_orders_are_on_the_sheet(
   merged: [Holder],
-  holders: [Holder],
+  records: Records,
   orders: [Order],
   answers: [Answer],
 ) {
-  require adds_plan(merged, holders, orders, answers)
+  require adds_plan(merged, records, orders, answers)
   claim every turn, order in orders {
     if answers[turn].verdict is :filled(_) {
       every crossing in order.crossings {
@@ -211,7 +186,7 @@ pub proof fn filled_orders_are_on_the_sheet(
     }
   }
 
-  a_plan_is_built(merged, holders, orders, answers)
+  a_plan_is_built(merged, records, orders, answers)
   prove every answer in answers {
     every each in assignments_of(answer) {
       Sheet.of(merged).cross_connects.has(CrossConnect {
@@ -224,16 +199,17 @@ pub proof fn filled_orders_are_on_the_sheet(
 
 pub proof fn no_row_is_moved_or_lost(
   merged: [Holder],
-  holders: [Holder],
+  records: Records,
   orders: [Order],
   answers: [Answer],
 ) {
-  require adds_plan(merged, holders, orders, answers)
-  claim every row in Sheet.of(holders).cross_connects {
+  require adds_plan(merged, records, orders, answers)
+  claim every row in Sheet.of(records.holders).cross_connects {
     Sheet.of(merged).cross_connects.has(row)
   } by {
-    a_plan_is_built(merged, holders, orders, answers)
-    prove agrees(holders, row.circuit, row.slot) and is_alone(holders, row.circuit, row.slot)
+    a_plan_is_built(merged, records, orders, answers)
+    prove agrees(records.holders, row.circuit, row.slot)
+      and is_alone(records.holders, row.circuit, row.slot)
     prove agrees(merged, row.circuit, row.slot)
     prove is_alone(merged, row.circuit, row.slot)
   }
@@ -242,44 +218,46 @@ pub proof fn no_row_is_moved_or_lost(
 // The list has no new entry, and no new record under an old one.
 pub proof fn no_disagreement_is_added(
   merged: [Holder],
-  holders: [Holder],
+  records: Records,
   orders: [Order],
   answers: [Answer],
 ) {
-  require adds_plan(merged, holders, orders, answers)
+  require adds_plan(merged, records, orders, answers)
   claim every entry in Sheet.of(merged).disagreements {
-    (every end in entry.ends { holders.has(end) })
-      and any known in Sheet.of(holders).disagreements { known.circuit == entry.circuit }
+    (every end in entry.ends { records.holders.has(end) })
+      and any known in Sheet.of(records.holders).disagreements { known.circuit == entry.circuit }
   } by {
-    a_plan_is_built(merged, holders, orders, answers)
+    a_plan_is_built(merged, records, orders, answers)
     prove every end in merged {
-      if end.circuit() == entry.circuit { holders.has(end) }
+      if end.circuit() == entry.circuit { records.holders.has(end) }
     }
 
-    prove every slot: Slot { not agrees(holders, entry.circuit, slot) }
-    prove any end in holders { end.circuit() == entry.circuit }
+    prove every slot: Slot { not agrees(records.holders, entry.circuit, slot) }
+    prove any end in records.holders { end.circuit() == entry.circuit }
   }
 }
 
 pub proof fn no_clash_is_added(
   merged: [Holder],
-  holders: [Holder],
+  records: Records,
   orders: [Order],
   answers: [Answer],
 ) {
-  require adds_plan(merged, holders, orders, answers)
+  require adds_plan(merged, records, orders, answers)
   claim every clash in Sheet.of(merged).clashes {
-    (every holder in clash.holders { holders.has(holder) })
-      and any known in Sheet.of(holders).clashes { known.place == clash.place }
+    (every holder in clash.holders { records.holders.has(holder) })
+      and any known in Sheet.of(records.holders).clashes { known.place == clash.place }
   } by {
-    a_plan_is_built(merged, holders, orders, answers)
+    a_plan_is_built(merged, records, orders, answers)
 
     // A new record is alone in its slot, so every record in a shared one is old.
     prove any holder in merged { is_at(holder, clash.place) and has_rival(holder, merged) }
     prove every holder in merged {
-      if is_at(holder, clash.place) { holders.has(holder) }
+      if is_at(holder, clash.place) { records.holders.has(holder) }
     }
 
-    prove any holder in holders { is_at(holder, clash.place) and has_rival(holder, holders) }
+    prove any holder in records.holders {
+      is_at(holder, clash.place) and has_rival(holder, records.holders)
+    }
   }
 }
