@@ -273,3 +273,74 @@ SONET,NYC-1,N1,1,1,2
 # Rejected records: 1
 # sdh.csv:1: the gateway and the circuit must each have a name in printable UTF-8
 """)
+
+# A rejected line whose slot would be a guess puts its gateway in doubt, and no other.
+sdh = """\
+SDH,NYC-1,"Acme, Inc",1,1-1-1
+SDH,NYC-1,A,1,1-1-2
+SDH,BOS-1,SPARE,1,1-1-1
+"""
+sonet = """\
+SONET,NYC-1,"Acme, Inc",1,1,1
+SONET,NYC-1,A,1,1,2
+"""
+orders = """\
+ORDER,N,NYC-1,1,1
+ORDER,Both,BOS-1,1,1,NYC-1,2,2
+ORDER,A,NYC-1,1,1
+ORDER,Boston,BOS-1,1,1
+"""
+check("in_doubt", sdh, sonet, orders, 1, """\
+# N: refused at NYC-1: a rejected record may hold any slot
+# Both: refused at NYC-1: a rejected record may hold any slot
+# A: refused at NYC-1: a rejected record may hold any slot
+# Boston: filled
+SDH,BOS-1,Boston,1,1-1-1
+SONET,BOS-1,Boston,1,1,1
+# Rejected records: 2
+# sdh.csv:1: expected SDH,gateway,circuit,VC-4,K-L-M
+# sonet.csv:1: expected SONET,gateway,circuit,STS-1,VT group,VT2
+""")
+
+# The gateway is the second field of any rejected line that holds no slot.
+sdh = """\
+Network,Gateway,Circuit,VC-4,K-L-M
+SDH,NYC-1,N,1,1-8-1
+SDH,NYC-1,Split,1,1-1-1
+SDH,NYC-1,Split,1,1-1-2
+sdh, BOS-1 ,B,1,1-1-1
+SDH,AMS-1,C,0,1-1-1
+SDH,PAR-1,,1,1-1-1
+SDH,PAR-10,D,1,4-1-1
+"""
+sonet = """\
+SONET,BOS-1,SPARE,1,1,1
+SONET,LON-1,SPARE,1,1,1
+SONET,PAR-1,SPARE,1,1,2
+SONET,LON-1"""
+orders = """\
+ORDER,N,NYC-1,1,1
+ORDER,Split,NYC-1,1,1
+ORDER,O,BOS-1,1,1
+ORDER,P,AMS-1,1,1
+ORDER,Q,LON-1,1,1
+ORDER,R,PAR-1,1,1
+"""
+check("second_field", sdh, sonet, orders, 1, """\
+# N: refused at NYC-1: a rejected record may hold any slot
+# Split: refused at NYC-1: a rejected record may hold any slot
+# O: refused at BOS-1: a rejected record may hold any slot
+# P: refused at AMS-1: unknown gateway
+# Q: refused at LON-1: a rejected record may hold any slot
+# R: filled
+SDH,PAR-1,R,1,1-1-2
+SONET,PAR-1,R,1,1,2
+# Rejected records: 7
+# sdh.csv:1: a record must begin with SDH or SONET
+# sdh.csv:2: L must be from 1 to 7
+# sdh.csv:5: a record must begin with SDH or SONET
+# sdh.csv:6: the VC-4 must be from 1 to 256
+# sdh.csv:7: the gateway and the circuit must each have a name in printable UTF-8
+# sdh.csv:8: K must be from 1 to 3
+# sonet.csv:4: expected SONET,gateway,circuit,STS-1,VT group,VT2
+""")
