@@ -8,8 +8,10 @@ import io
 import system
 import ./exports { Exports, Reader, Record }
 import ./orders
-import ./plan
-import ./records { Holder, Records, Rejection, is_holder_of, is_rejection_of, is_spare_at }
+import ./plan { Assignment }
+import ./records {
+  Circuit, Holder, Records, Rejection, casts_doubt_on, is_holder_of, is_rejection_of, is_spare_at,
+}
 import ./report
 import ./sheet { CrossConnect, Sheet }
 
@@ -47,6 +49,11 @@ spec fn was_refused(rejection: Rejection) -> Bool {
 // Some line that the C module has returned is a spare record of this gateway.
 spec fn has_spare_record(gateway: Str) -> Bool {
   any Exports.next(_) returned answer { answer is some(line) and is_spare_at(gateway, line) }
+}
+
+// Some line that the C module has returned may hold any of this gateway's slots.
+spec fn is_in_doubt(gateway: Str) -> Bool {
+  any Exports.next(_) returned answer { answer is some(line) and casts_doubt_on(gateway, line) }
 }
 
 fn read_export(folder: grants.Readable, name: [u8], edit records: Records) {
@@ -207,6 +214,13 @@ spec fn is_uncontested(row: CrossConnect) -> Bool {
   }
 }
 
+// No line that was read has another circuit in the slot, and none is so damaged that it might.
+spec fn is_safe_for(name: Text, assignment: Assignment) -> Bool {
+  gateway = assignment.place.gateway
+  row = CrossConnect { circuit: Circuit { gateway, name }, slot: assignment.place.slot }
+  is_uncontested(row) and not is_in_doubt(gateway)
+}
+
 spec fn wants_plan() -> Bool {
   any cli.read<Options> returned options { options.assign }
 }
@@ -225,6 +239,12 @@ fn main() -> u8 {
   claim before io.write_stdout(_) {
     wants_plan() or every read_exports(_) returned read {
       every row in Sheet.of(read.holders).cross_connects { is_uncontested(row) }
+    }
+  }
+
+  claim before report.plan_of(answers, _) {
+    every answer in answers {
+      every each in plan.assignments_of(answer) { is_safe_for(answer.circuit, each) }
     }
   }
 

@@ -1,5 +1,5 @@
 // Reads the orders for new circuits. Their names, numbers and lines follow the exports' rules.
-import ./records { is_gateway_name, is_name, spare_name }
+import ./records { blanks, is_gateway_name, is_name, spare_name }
 import ./slots { Vc4 }
 
 // A gateway that an ordered circuit crosses, and the VC-4s that it may use there.
@@ -48,7 +48,6 @@ pub spec fn are_sound(orders: [Order]) -> Bool {
   }
 }
 
-const blanks = ascii_set(" \t")
 const line_ends = ascii_set("\r\n")
 
 fn vc4_of(field: [u8]) -> Vc4? { Vc4.of(try field.parse_digits(10)) }

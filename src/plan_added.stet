@@ -1,7 +1,7 @@
 // Proves what happens to the sheet when a plan's records are added to the exports.
 part of plan
 
-spec fn assignments_of(answer: Answer) -> [Assignment] {
+pub spec fn assignments_of(answer: Answer) -> [Assignment] {
   if answer.verdict is :filled(assignments) { assignments } else { [] }
 }
 

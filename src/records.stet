@@ -6,6 +6,9 @@ import ./slots { Address, K, L, M, Slot, Sts1, Vc4, Vt2, VtGroup }
 // An element manager gives this as the circuit of a slot that's unused.
 pub const spare_name = "SPARE"
 
+// These are ignored around a field.
+pub const blanks = ascii_set(" \t")
+
 // A circuit is matched by name at each gateway that it crosses.
 pub data Circuit { gateway: Text, name: Text }
 
@@ -141,6 +144,11 @@ pub spec fn is_spare_at(gateway: Str, line: Line) -> Bool {
   is_spare(line.content) and line.content is :record(record) and record.gateway == gateway.bytes
 }
 
+// The line is about this gateway, but its slot would be a guess.
+pub spec fn casts_doubt_on(gateway: Str, line: Line) -> Bool {
+  not names_a_slot(line.content) and second_field(line.text) == gateway.bytes
+}
+
 pub spec fn Records.accounts_for(self, file: Str, line: Line) -> Bool {
   is_held = any holder in @holders { is_holder_of(holder, file, line) }
   is_listed = any rejection in @rejections { is_rejection_of(rejection, file, line) }
@@ -174,6 +182,12 @@ pub fn name_of(bytes: [u8]) -> Text? {
   name = try bytes.utf8()
   if name.is_empty() or name.chars.any(char => char.is_unsafe_to_print()) { return none }
   name
+}
+
+// Returns what stands where a record has its gateway, whatever else is wrong with the line.
+fn second_field(text: [u8]) -> [u8]? {
+  (field, _) = (try text.cut(',').1).cut(',')
+  field.trim_chars(blanks)
 }
 
 fn holder_of(content: Content, source: Source) -> Holder {

@@ -121,3 +121,12 @@ test "a faulty record is rejected even if it says SPARE" {
   expect is_rejected(record(:sdh(1, 1, 1, 1), "", "SPARE"), :bad_name)
   expect is_rejected(record(:sdh(1, 1, 1, 1), "Zürich", "SPARE"), :gateway_not_ascii)
 }
+
+test "the second field runs from the first comma to the next, or to the line's end" {
+  line = each("SDH,GW 1,a,1,1-1-1", ",GW 1,", "sdh, \tGW 1\t ,a", "SONET,GW 1")
+  expect second_field(line) == "GW 1".bytes
+}
+
+expect second_field("GW") is none
+expect second_field("SDH,,GW") == "".bytes
+expect second_field("SDH,\x0cGW,a") == "\x0cGW".bytes
