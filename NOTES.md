@@ -16,6 +16,7 @@
 9. A refused order takes no slot at any gateway.
 10. Adding spare records never changes which circuits are on the sheet, or their slots.
 11. Marking a slot spare never frees it from a record that holds it.
+12. No order is filled at a gateway that's in doubt.
 
 ## Other rules
 - A gateway's name stands for one line, so a site with several lines gives each a name.

@@ -33,7 +33,7 @@ Slots named by more than one circuit: 0
 Rejected records: 1
 
 sdh.csv:6: L must be from 1 to 7
-  SDH,NYC-1,ROM-BOS 001,2,1-8-1
+  SDH,BOS-1,ROM-BOS 001,2,1-8-1
 ```
 
 It exits with 0 if the three lists are empty, and with 1 if they aren't. It exits with 2 and prints no sheet if the command line is wrong or the exports can't be read, and with 3 if the sheet couldn't be written.
@@ -76,14 +76,18 @@ With `--assign`, slotmap reads orders from standard input, and prints a plan in 
 
 Repeat the last three fields for each further gateway that the circuit crosses. The range is inclusive, and gives the VC-4s that may be used there. A line that orders a circuit called `SPARE` is bad, since its records would be passed over.
 
-    printf 'ORDER,LON-NYC 003,NYC-1,1,4\nORDER,PAR-CHI 002,NYC-1,1,4\n' > orders.csv
-    out/slotmap testdata/example --assign < orders.csv
+    out/slotmap testdata/example --assign <<EOF
+    ORDER,LON-NYC 003,NYC-1,1,4
+    ORDER,PAR-CHI 002,NYC-1,1,4
+    ORDER,ROM-BOS 002,BOS-1,1,4
+    EOF
 
 ```text
 # LON-NYC 003: filled
 SDH,NYC-1,LON-NYC 003,1,1-1-2
 SONET,NYC-1,LON-NYC 003,1,1,2
 # PAR-CHI 002: refused at NYC-1: its ends are in different slots
+# ROM-BOS 002: refused at BOS-1: a rejected record may hold any slot
 # Rejected records: 1
 # sdh.csv:6: L must be from 1 to 7
 ```
@@ -91,17 +95,21 @@ SONET,NYC-1,LON-NYC 003,1,1,2
 Orders are taken in turn. At a gateway where a circuit has no accepted record, it gets the first free slot in the range, and both networks need a record. Where it has one, it keeps its slot, and only a network that lacks it needs a record. An order is filled at all of its gateways or at none, and these are the reasons for refusing it, in order:
 
 1. `unknown gateway`: no accepted record names it, not even a spare one.
-2. `its ends are in different slots`: the circuit's accepted records there name more than one, even within one network.
-3. `its slot is shared`: the sheet would list it as shared.
-4. `its slot is outside those VC-4s`.
-5. `no free slot`: it needs one, and the range has none.
+2. `a rejected record may hold any slot`: the gateway is in doubt.
+3. `its ends are in different slots`: the circuit's accepted records there name more than one, even within one network.
+4. `its slot is shared`: the sheet would list it as shared.
+5. `its slot is outside those VC-4s`.
+6. `no free slot`: it needs one, and the range has none.
+
+A gateway is **in doubt** if its name is the second field of a rejected line that holds no slot, whatever else is wrong with that line. That field runs from the first comma to the next, or to the line's end, and blanks around it are ignored. Until the line is mended or removed, every order is refused there, even for a circuit that's already there. A record that's rejected only for its circuit's name puts nothing in doubt.
 
 It exits with 1 if an order was refused or a record rejected, and otherwise with 0, even if other circuits disagree. It exits with 2 and prints no plan if the command line is wrong, the exports or the orders can't be read, or a line of the orders is bad, and then it says which. It exits with 3 if the plan couldn't be written.
 
 **A plan is itself an export. Saving it in the folder reserves its slots, but also makes its circuits pass for built:** they're on the sheet, whether or not either network has added them. So remove it once the networks' own exports have its records, or the work is called off. Until a plan is saved there or built, another run can give out the same slots. To save one, write it somewhere else and then move it in, since `>` would leave an empty export in the folder for that same run to find. Give it a name of its own, since a new plan doesn't repeat the records of one that's already there.
 
 ## Limits
-- A record with a wrong form, a number out of range or a bad gateway name holds nothing, since its slot would be a guess. It's listed as rejected, but another circuit can be placed in the slot that it meant, and a plan can give that slot out.
+- A record with a wrong form, a number out of range or a bad gateway name holds nothing, since its slot would be a guess. It's listed as rejected, but the sheet can place another circuit in the slot that it meant.
+- A line whose gateway is garbled protects nothing. If its second field isn't exactly the gateway's name, it's listed as rejected, but a plan can give its slot out.
 - A real circuit that's called `SPARE` is passed over too, with nothing listed, and its slots look free.
 - An export needs no end marker. One that stops after a whole record passes for complete, so it can hide a shared slot or make a taken one look free, with nothing listed.
 - A circuit that moves from one export to another during a run can be missed, with nothing listed.
@@ -111,7 +119,7 @@ It exits with 1 if an order was refused or a record rejected, and otherwise with
 ## What's proved
 The proofs begin with the lines that the C module returns, whatever they hold, and with the orders once they're parsed. They end with the sheet and its three lists, or the plan, before they're turned into text.
 
-Below, a record is a line that the module could split into names and numbers. A line with the wrong form, such as one with a comma in its circuit's name, is listed as rejected but protects no slot. A circuit that crosses several gateways is judged separately at each.
+Below, a record is a line that the module could split into names and numbers. A line with the wrong form, such as one with a comma in its circuit's name, is listed as rejected but holds no slot. A circuit that crosses several gateways is judged separately at each.
 
 **The mapping**
 - Different TU-12 addresses get different slots, each inside its own VC-4's STS-3c. Mapping a slot back gives the same VC-4 and K-L-M.
@@ -133,8 +141,9 @@ Below, a record is a line that the module could split into names and numbers. A 
 
 **The plan**
 - An accepted order has printable names, in ASCII for its gateways, and no backwards range. It doesn't call its circuit `SPARE`, name a gateway twice, or repeat another order's circuit. Which lines are accepted, and what's read from them, is only tested.
-- Each order gets one answer, in turn. It's refused exactly when one of the five reasons above applies at one of its gateways, and then at the first such gateway, for the first reason.
+- Each order gets one answer, in turn. It's refused exactly when one of the six reasons above applies at one of its gateways, and then at the first such gateway, for the first reason.
 - Otherwise, at each of its gateways, it keeps its slot or gets the first in its range that no record holds and no earlier filled order got. So a refused order takes no slot. A network is asked for a record exactly when it lacks one.
+- No order is filled at a gateway that's in doubt, or in a slot that another circuit's record names, even one that was rejected for its circuit's name. Exactly the rejected lines that hold no slot put a gateway in doubt. Finding such a line's second field is only tested.
 - If the records that a plan asks for are added to those it was made from, every filled order's circuit is on the sheet, at each of its gateways and within its range. Every old row stays as it was, and neither the disagreements nor the shared slots gain an entry or a record. That the printed plan reads back as those records, with none rejected, is only tested.
 
 **The command**
@@ -151,7 +160,7 @@ The proofs don't rule out a crash, as when memory runs out.
 - How the orders' bytes become lines, names and numbers, and which bad line is reported.
 - That the exports are read once each and in order, and that a wrong command line exits with 2.
 
-test/model.py compares every line that the built program prints, and its exit code, with a separate model. It tries folders of several exports that are damaged or cut short, that crowd circuits, spare records and badly named ones into a few slots, and that fill eight gateways. test/plan_model.py does the same for plans, on nearly full VC-4s, gateways that have only spare records and damaged orders, and also tries orders that fill eight gateways. It then saves each plan in its folder, and compares the sheets from before and after.
+test/model.py compares every line that the built program prints, and its exit code, with a separate model. It tries folders of several exports that are damaged or cut short, that crowd circuits, spare records and badly named ones into a few slots, and that fill eight gateways. test/plan_model.py does the same for plans, on nearly full VC-4s, gateways that have only spare records, damaged records and damaged orders, and also tries orders that fill eight gateways. It then saves each plan in its folder, and compares the sheets from before and after.
 
 ## What's checked at run time
 The C module runs in a sandbox, where it can read only the folder that you name and the system's own programs and libraries. It can't write files or use the network, and package.stet refuses a build that leaves the sandbox out. Each of its answers is checked against its type.

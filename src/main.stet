@@ -8,12 +8,12 @@ import io
 import system
 import ./exports { Exports, Reader, Record }
 import ./orders
-import ./plan { Assignment }
+import ./plan
 import ./records {
   Circuit, Holder, Records, Rejection, casts_doubt_on, is_holder_of, is_rejection_of, is_spare_at,
 }
 import ./report
-import ./sheet { CrossConnect, Sheet }
+import ./sheet { CrossConnect, Place, Sheet }
 
 // Maps the circuits in a folder of SDH and SONET slot exports, and lists those that disagree.
 data Options {
@@ -77,6 +77,13 @@ fn read_export(folder: grants.Readable, name: [u8], edit records: Records) {
     }
   }
 
+  claim if succeeds {
+    every gateway: Text {
+      records.doubtful_gateways.has(gateway)
+        == ((old records.doubtful_gateways).has(gateway) or is_in_doubt(gateway))
+    }
+  }
+
   file = system.decode_file_name(name)
   {
     var reader = Reader.open(folder, name)
@@ -115,6 +122,7 @@ fn read_exports(folder: grants.Readable) -> Records {
   claim if succeeds {
     every gateway: Text {
       result.spare_gateways.has(gateway) == has_spare_record(gateway)
+        and result.doubtful_gateways.has(gateway) == is_in_doubt(gateway)
     }
   }
 
@@ -135,6 +143,7 @@ fn read_exports(folder: grants.Readable) -> Records {
     invariant every done in in_order[..at] { read_export(name: done) returned _ }
     invariant every gateway: Text {
       records.spare_gateways.has(gateway) == has_spare_record(gateway)
+        and records.doubtful_gateways.has(gateway) == is_in_doubt(gateway)
     }
 
     read_export(folder, name, edit records)
@@ -215,10 +224,9 @@ spec fn is_uncontested(row: CrossConnect) -> Bool {
 }
 
 // No line that was read has another circuit in the slot, and none is so damaged that it might.
-spec fn is_safe_for(name: Text, assignment: Assignment) -> Bool {
-  gateway = assignment.place.gateway
-  row = CrossConnect { circuit: Circuit { gateway, name }, slot: assignment.place.slot }
-  is_uncontested(row) and not is_in_doubt(gateway)
+spec fn is_safe_for(name: Text, place: Place) -> Bool {
+  row = CrossConnect { circuit: Circuit { gateway: place.gateway, name }, slot: place.slot }
+  is_uncontested(row) and not is_in_doubt(place.gateway)
 }
 
 spec fn wants_plan() -> Bool {
@@ -244,7 +252,7 @@ fn main() -> u8 {
 
   claim before report.plan_of(answers, _) {
     every answer in answers {
-      every each in plan.assignments_of(answer) { is_safe_for(answer.circuit, each) }
+      every each in plan.assignments_of(answer) { is_safe_for(answer.circuit, each.place) }
     }
   }
 

@@ -35,7 +35,7 @@ test "the README's example" {
     Rejected records: 1
 
     sdh.csv:6: L must be from 1 to 7
-      SDH,NYC-1,ROM-BOS 001,2,1-8-1
+      SDH,BOS-1,ROM-BOS 001,2,1-8-1
 
     """
 }
@@ -77,12 +77,18 @@ fn assign(input: Str) -> u8 {
 }
 
 test "the README's plan" {
-  expect assign("ORDER,LON-NYC 003,NYC-1,1,4\nORDER,PAR-CHI 002,NYC-1,1,4\n") == 1
+  input = """
+    ORDER,LON-NYC 003,NYC-1,1,4
+    ORDER,PAR-CHI 002,NYC-1,1,4
+    ORDER,ROM-BOS 002,BOS-1,1,4
+    """
+  expect assign(input) == 1
   expect Stdout.out == """
     # LON-NYC 003: filled
     SDH,NYC-1,LON-NYC 003,1,1-1-2
     SONET,NYC-1,LON-NYC 003,1,1,2
     # PAR-CHI 002: refused at NYC-1: its ends are in different slots
+    # ROM-BOS 002: refused at BOS-1: a rejected record may hold any slot
     # Rejected records: 1
     # sdh.csv:6: L must be from 1 to 7
 

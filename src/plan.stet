@@ -12,7 +12,14 @@ import ./slots { Slot }
 // An ordered circuit's slot at one gateway, and which networks have to add a record of it.
 pub data Assignment { place: Place, needs_sdh: Bool, needs_sonet: Bool }
 
-pub type Refusal = unknown_gateway | different_slots | shared_slot | outside_range | no_free_slot
+pub type Refusal =
+  | unknown_gateway
+  | in_doubt
+  | different_slots
+  | shared_slot
+  | outside_range
+  | no_free_slot
+
 pub type Verdict = filled(List<Assignment>) | refused(gateway: Text, refusal: Refusal)
 pub data Answer { circuit: Text, verdict: Verdict }
 
@@ -47,6 +54,7 @@ spec fn applies(
   match refusal {
     :unknown_gateway => not records.spare_gateways.has(gateway)
       and every holder in holders { holder.gateway != gateway or holder.name is none }
+    :in_doubt => records.doubtful_gateways.has(gateway)
     :different_slots => any a in holders {
       any b in holders {
         is_end(a, name, gateway) and is_end(b, name, gateway) and slot_of(a) != slot_of(b)
@@ -145,6 +153,13 @@ spec fn is_answer_to(answer: Answer, order: Order, records: Records, earlier: [A
 pub spec fn is_plan_for(answers: [Answer], orders: [Order], records: Records) -> Bool {
   answers.size == orders.size and every turn, answer in answers {
     is_answer_to(answer, orders[turn], records, answers[..turn])
+  }
+}
+
+// The slot's only holders are the circuit's own ends, and no rejected line may be one.
+spec fn is_clear_for(name: Str, place: Place, records: Records) -> Bool {
+  not records.doubtful_gateways.has(place.gateway) and every holder in records.holders {
+    if is_at(holder, place) { is_end(holder, name, place.gateway) }
   }
 }
 
@@ -257,6 +272,8 @@ fn Planner.assignment_at(self, name: Str, crossing: Crossing) -> Assignment {
     fail Refusal.unknown_gateway
   }
 
+  if @records.doubtful_gateways.has(gateway) { fail Refusal.in_doubt }
+
   ends = @by_circuit.get(Circuit { gateway, name }) else {
     place = @taken.first_free(crossing) else fail Refusal.no_free_slot
     return Assignment { place, needs_sdh: true, needs_sonet: true }
@@ -309,9 +326,13 @@ fn Planner.add(edit self, take answer: Answer) {
 
 pub fn answers_to(orders: [Order], records: Records) -> List<Answer> {
   claim is_plan_for(result, orders, records)
+  claim every answer in result {
+    every each in assignments_of(answer) { is_clear_for(answer.circuit, each.place, records) }
+  }
 
   var planner = Planner.new(records)
   for order in orders { planner.add(planner.answer_to(order)) }
 
+  proof a_plan_fits(planner.answers, orders, records)
   planner.answers
 }

@@ -62,6 +62,17 @@ test "a slot that's held stays taken at a gateway that a spare record opens" {
   expect plan([sdh("", 1), sdh("SPARE", 1)], ["a,GW,1,1"]) == ["GW 1 1-1-2 SDH SONET"]
 }
 
+fn rejected(text: Str) -> Line {
+  Line { number: 1, text: copy text.bytes, content: :fault(:bad_sdh_fields) }
+}
+
+test "a gateway in doubt refuses every order, unless it's unknown" {
+  ends = [sdh("a", 1), sonet("a", 1), sdh("b", 2), sonet("b", 3), sdh("z", 1, gateway: "far")]
+  export = ends[..] + [rejected("SDH,GW"), rejected("SDH,new")]
+  expect plan(export, ["a,GW,1,1", "b,GW,1,1", "c,far,1,1,GW,9,9", "d,new,1,1", "e,far,1,1"])
+    == ["GW in_doubt", "GW in_doubt", "GW in_doubt", "new unknown_gateway", "far 1 1-1-2 SDH SONET"]
+}
+
 test "an order is refused for the first reason that applies" {
   rival = each(sonet("b", 1), sonet("", 1))
   second_end = each(sdh("a", 2), sonet("a", 2))

@@ -30,7 +30,8 @@ pub data Rejection { reason: Reason, text: Text, source: Source }
 pub type Records {
   pub readonly holders: List<Holder>,
   pub readonly rejections: List<Rejection>,
-  pub readonly spare_gateways: Set<Text>,  // The gateways are all that's kept of spare records.
+  pub readonly spare_gateways: Set<Text>,     // The gateways are all that's kept of spare records.
+  pub readonly doubtful_gateways: Set<Text>,  // A rejected line may hold any of their slots.
 }
   // Every row, disagreement and shared slot is made of holders, so none of them shows a spare.
   claim every holder in @holders { holder.name != "SPARE" }
@@ -209,7 +210,7 @@ fn holder_of(content: Content, source: Source) -> Holder {
 }
 
 pub fn Records.new() -> Records {
-  Records { holders: [], rejections: [], spare_gateways: Set() }
+  Records { holders: [], rejections: [], spare_gateways: Set(), doubtful_gateways: Set() }
 }
 
 fn Records.reject(edit self, reason: Reason, line: Line, source: Source) {
@@ -240,6 +241,11 @@ pub fn Records.add(edit self, file: Str, line: Line) {
       == ((old @spare_gateways).has(gateway) or is_spare_at(gateway, line))
   }
 
+  claim every gateway: Text {
+    @doubtful_gateways.has(gateway)
+      == ((old @doubtful_gateways).has(gateway) or casts_doubt_on(gateway, line))
+  }
+
   // Whatever else is in it, a record that says SPARE neither takes a slot nor frees one.
   claim if line.content is :record(record) and record.circuit == "SPARE" {
     @holders == old @holders
@@ -248,6 +254,7 @@ pub fn Records.add(edit self, file: Str, line: Line) {
   source = Source { file, line: line.number }
   holder = holder_of(line.content, source) catch reason {
     @reject(reason, line, source)
+    if second_field(line.text)?.utf8() is some(gateway) { @doubtful_gateways.add(gateway) }
     return
   }
 

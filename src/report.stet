@@ -128,6 +128,7 @@ pub fn text_of(sheet: Sheet, rejections: [Rejection]) -> Text {
 
 table describe_refusal(refusal: Refusal) -> Str {
   :unknown_gateway => "unknown gateway"
+  :in_doubt        => "a rejected record may hold any slot"
   :different_slots => "its ends are in different slots"
   :shared_slot     => "its slot is shared"
   :outside_range   => "its slot is outside those VC-4s"

@@ -174,6 +174,7 @@ test "a file's name can't put a record in a plan" {
 
 test describe_refusal {
   :unknown_gateway => "unknown gateway"
+  :in_doubt        => "a rejected record may hold any slot"
   :different_slots => "its ends are in different slots"
   :shared_slot     => "its slot is shared"
   :outside_range   => "its slot is outside those VC-4s"

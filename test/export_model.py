@@ -82,8 +82,9 @@ def parse(line, source):
 
 
 def read(exports):
-    """Returns the records that hold a slot, the spare ones, and the text of each rejection."""
-    holders, spares, rejections = [], [], []
+    """Returns the records that hold a slot, the spare ones, the text of each rejection, and the
+    gateways that are in doubt."""
+    holders, spares, rejections, in_doubt = [], [], [], set()
     for name, export in sorted(exports.items()):
         file = UNSAFE.sub("\ufffd", name.decode(errors="surrogateescape"))
         for number, line in enumerate(export.removeprefix(BYTE_ORDER_MARK).splitlines(), 1):
@@ -98,7 +99,9 @@ def read(exports):
                 rejections.append(f"\n{file}:{number}: {reason}\n  {shown}\n")
                 if reason.holds:
                     holders.append(reason.holds)
-    return holders, spares, rejections
+                elif second := re.match(rb"[^,]*,([^,]*)", line):
+                    in_doubt.add(second[1].strip(b" \t").decode(errors="surrogateescape"))
+    return holders, spares, rejections, in_doubt
 
 
 def sonet_words(index):
@@ -120,7 +123,7 @@ def difference_of(ends):
 
 def lists_of(exports):
     """Returns each list's title, with the text of its entries."""
-    holders, _, rejections = read(exports)
+    holders, _, rejections, _ = read(exports)
     by_circuit, by_place = collections.defaultdict(list), collections.defaultdict(list)
     for holder in holders:
         by_place[holder.gateway, holder.index].append(holder)

@@ -30,13 +30,15 @@ def orders_in(text):
     return orders
 
 
-def slot_for(circuit, gateway, first, last, holders, spares, given):
+def slot_for(circuit, gateway, first, last, holders, spares, in_doubt, given):
     """Returns the slot's index and the networks that have it, or the reason for a refusal."""
     here = [holder for holder in holders if holder.gateway == gateway]
     own = [holder for holder in here if holder.circuit == circuit]
     allowed = range(63 * (first - 1), 63 * last)
     if all(holder.circuit == UNNAMED for holder in here) and gateway not in spares:
         return "unknown gateway"
+    if gateway in in_doubt:
+        return "a rejected record may hold any slot"
     if not own:
         taken = {holder.index for holder in here} | given[gateway]
         return next(((index, []) for index in allowed if index not in taken), "no free slot")
@@ -54,11 +56,14 @@ reached = collections.Counter()
 
 def plan_for(exports, orders):
     """Returns the exit code and the plan."""
-    holders, spare_records, rejections = read(exports)
+    holders, spare_records, rejections, in_doubt = read(exports)
     spares = {record.gateway for record in spare_records}
     given, lines, code = collections.defaultdict(set), [], int(bool(rejections))
     for circuit, ranges in orders.items():
-        slots = {at: slot_for(circuit, at, *ranges[at], holders, spares, given) for at in ranges}
+        slots = {
+            at: slot_for(circuit, at, *ranges[at], holders, spares, in_doubt, given)
+            for at in ranges
+        }
         if refusals := [(at, slot) for at, slot in slots.items() if isinstance(slot, str)]:
             lines.append("# %s: refused at %s: %s" % (circuit, *refusals[0]))
             reached[refusals[0][1]] += 1
@@ -172,6 +177,18 @@ for seed in range(200):
         orders.append(order(circuit, [(at, rng.choice([1, 1, 2]), 2) for at in crossed]))
     check(f"spare{seed}", scatter(rng, lines), joined(rng, orders))
 
+# One line is damaged, perhaps several times, and its gateway's name is the start of another's.
+NEIGHBORS = ["GW", "GW1", "gw"]
+for seed in range(400):
+    rng = random.Random(seed)
+    line = rng.choice(both_ends(rng.choice(["GW", " GW1\t"]), rng.choice(["a", "", "SPARE"]), 0))
+    for _ in range(rng.randint(1, 3)):
+        line = damage(rng, line)
+    lines = [line] + [record for at in NEIGHBORS for record in both_ends(at, "old", 1)]
+    orders = [order(f"new at {at}", [(at, 1, 1)]) for at in NEIGHBORS]
+    orders.append(order("old", [(at, 1, 1) for at in rng.sample(NEIGHBORS, 2)]))
+    check(f"doubt{seed}", scatter(rng, lines), joined(rng, orders))
+
 exports = {b"all.csv": b"\n".join(both_ends("GW1", "a", 1) + both_ends("GW2", "b", 0))}
 for seed in range(600):
     rng = random.Random(seed)
@@ -181,7 +198,7 @@ for seed in range(600):
         lines[at] = damage(rng, lines[at])
     check(f"damaged{seed}", exports, joined(rng, lines))
 
-assert len(reached) == 10, f"each refusal, each need of records and a bad line, but got {reached}"
+assert len(reached) == 11, f"each refusal, each need of records and a bad line, but got {reached}"
 
 
 def filled(circuit, places):

@@ -54,7 +54,7 @@ SDH,NYC-1,One end,2,1-1-1
 SDH,NYC-1,Split,2,1-1-2
 SDH,NYC-1,X,2,1-2-1
 SDH,NYC-1,,2,1-2-2
-SDH,NYC-1,N,1,4-2-3
+SDH,BOS-1,N,1,4-2-3
 SDH,BOS-1,Elsewhere,2,1-2-3
 """
 sonet = """\
@@ -73,6 +73,15 @@ SONET,NYC-1,N,4,2,3
 # O: filled
 SDH,NYC-1,O,2,1-3-2
 SONET,NYC-1,O,4,3,2
+# Rejected records: 2
+# sdh.csv:4: the gateway and the circuit must each have a name in printable UTF-8
+# sdh.csv:5: K must be from 1 to 3
+""")
+
+# With the record that's out of range at NYC-1, no gap there is free.
+check("held_in_doubt", sdh.replace("BOS-1,N,", "NYC-1,N,"), sonet, orders, 1, """\
+# N: refused at NYC-1: a rejected record may hold any slot
+# O: refused at NYC-1: a rejected record may hold any slot
 # Rejected records: 2
 # sdh.csv:4: the gateway and the circuit must each have a name in printable UTF-8
 # sdh.csv:5: K must be from 1 to 3
