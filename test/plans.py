@@ -6,8 +6,8 @@ import pathlib
 import subprocess
 
 
-def check(folder, sdh, sonet, orders, code, out="", err=""):
-    exports = {"sdh.csv": sdh.encode(), "sonet.csv": sonet.encode()}
+def check_folder(folder, texts, orders, code, out="", err=""):
+    exports = {name: text.encode() for name, text in texts.items()}
     os.mkdir(folder)
     for name, export in exports.items():
         pathlib.Path(folder, name).write_bytes(export)
@@ -16,6 +16,10 @@ def check(folder, sdh, sonet, orders, code, out="", err=""):
     assert run.stdout.decode() == out, f"{folder}: printed\n{run.stdout.decode()}"
     assert (run.returncode, run.stderr.decode()) == (code, err), f"{folder}: {run}"
     assert {file.name: file.read_bytes() for file in pathlib.Path(folder).iterdir()} == exports
+
+
+def check(folder, sdh, sonet, orders, code, out="", err=""):
+    check_folder(folder, {"sdh.csv": sdh, "sonet.csv": sonet}, orders, code, out, err)
 
 
 # A new circuit gets the first free slot, and orders are written as exports are.
@@ -352,4 +356,38 @@ SONET,PAR-1,R,1,1,2
 # sdh.csv:7: the gateway and the circuit must each have a name in printable UTF-8
 # sdh.csv:8: K must be from 1 to 3
 # sonet.csv:4: expected SONET,gateway,circuit,STS-1,VT group,VT2
+""")
+
+# A plan repeats the records of one that was saved, so it can be saved over it.
+exports = {
+    "sdh.csv": "SDH,NYC-1,A,1,1-1-1\n",
+    "sonet.csv": "SONET,NYC-1,A,1,1,1\n",
+    "plan.csv": "# N: filled\nSDH,NYC-1,N,1,1-1-2\nSONET,NYC-1,N,1,1,2\n# Rejected records: 0\n",
+}
+check_folder("again", exports, "ORDER,N,NYC-1,1,1\nORDER,O,NYC-1,1,1\n", 0, """\
+# N: filled
+# already in plan.csv:2
+SDH,NYC-1,N,1,1-1-2
+# already in plan.csv:3
+SONET,NYC-1,N,1,1,2
+# O: filled
+SDH,NYC-1,O,1,1-1-3
+SONET,NYC-1,O,1,1,3
+# Rejected records: 0
+""")
+
+# The comment names the first such record, and the record itself is in the plan's own form.
+exports = {
+    "a.csv": "SDH,BOS-1,H,1,1-1-1\n# east\nSONET, NYC-1 ,H,005,4,3\n",
+    "b.csv": "SONET,NYC-1,H,5,4,3\nSDH,BOS-1,H,1,1-1-1\nSONET,BOS-1,SPARE,1,1,1\n",
+}
+check_folder("first_record", exports, "ORDER,H,NYC-1,1,2,BOS-1,1,1\n", 0, """\
+# H: filled
+SDH,NYC-1,H,2,2-4-3
+# already in a.csv:3
+SONET,NYC-1,H,5,4,3
+# already in a.csv:1
+SDH,BOS-1,H,1,1-1-1
+SONET,BOS-1,H,1,1,1
+# Rejected records: 0
 """)
