@@ -30,16 +30,19 @@ spec fn has_records_of(holders: [Holder], name: Str, assignment: Assignment) -> 
   (has_sdh or not assignment.needs_sdh) and (has_sonet or not assignment.needs_sonet)
 }
 
-// `merged` has the old records and the plan's, in any order, and no others.
-spec fn is_merger(merged: [Holder], holders: [Holder], answers: [Answer]) -> Bool {
-  (every holder in holders { merged.has(holder) })
-    and (every holder in merged { holders.has(holder) or is_planned(holder, answers) })
+// `kept` has the plan's records and any number of the old ones, in any order, and no others.
+spec fn keeps_plan(kept: [Holder], holders: [Holder], answers: [Answer]) -> Bool {
+  (every holder in kept { holders.has(holder) or is_planned(holder, answers) })
     and every answer in answers {
-      every each in assignments_of(answer) { has_records_of(merged, answer.circuit, each) }
+      every each in assignments_of(answer) { has_records_of(kept, answer.circuit, each) }
     }
 }
 
-// Each of the public proofs below starts from this. print_plan, in main.stet, shows that the first
+spec fn is_merger(merged: [Holder], holders: [Holder], answers: [Answer]) -> Bool {
+  keeps_plan(merged, holders, answers) and every holder in holders { merged.has(holder) }
+}
+
+// Most of the public proofs below start from this. print_plan, in main.stet, shows that the first
 // two parts are true of any plan that it prints.
 spec fn adds_plan(merged: [Holder], records: Records, orders: [Order], answers: [Answer]) -> Bool {
   are_sound(orders)
@@ -195,6 +198,29 @@ pub proof fn filled_orders_are_on_the_sheet(
       })
     }
   }
+}
+
+// Whichever other exports are removed, each filled order's circuit is placed where the plan said.
+pub proof fn a_plan_holds_its_own_slots(
+  kept: [Holder],
+  records: Records,
+  orders: [Order],
+  answers: [Answer],
+) {
+  require are_sound(orders), is_plan_for(answers, orders, records)
+  require keeps_plan(kept, records.holders, answers)
+  claim every answer in answers {
+    every each in assignments_of(answer) {
+      Sheet.of(kept).cross_connects.has(CrossConnect {
+        circuit: Circuit { gateway: each.place.gateway, name: answer.circuit },
+        slot: each.place.slot,
+      })
+    }
+  }
+
+  a_plan_fits(answers, orders, records)
+  a_plan_is_one_to_one(answers, orders, records)
+  prove all_built(answers, kept)
 }
 
 pub proof fn no_row_is_moved_or_lost(

@@ -110,6 +110,13 @@ def check_adding(folder, orders, plan):
     assert new_rows.keys() == rows.keys() | wanted.keys(), f"{folder}: the wrong circuits"
     assert all(first <= new_rows[key][0] <= last for key, (first, last) in wanted.items()), folder
 
+    # The plan keeps its circuits in those slots by itself, once the other exports are gone.
+    for export in folder.iterdir():
+        if export.name != "plan.csv":
+            export.unlink()
+    own_rows, _ = sheet_in(folder)
+    assert own_rows == {key: new_rows[key] for key in wanted}, f"{folder}: the plan lost a slot"
+
 
 def check(title, exports, text, expected=None):
     folder = pathlib.Path(title)
