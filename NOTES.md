@@ -17,6 +17,7 @@
 10. Adding spare records never changes which circuits are on the sheet, or their slots.
 11. Marking a slot spare never frees it from a record that holds it.
 12. No order is filled at a gateway that's in doubt.
+13. A plan's own records hold every filled order's slot at each of its gateways, whichever other exports are removed.
 
 ## Other rules
 - A gateway's name stands for one line, so a site with several lines gives each a name.
@@ -36,7 +37,7 @@
 - The sheet and the shared slots are in order of gateway and slot, the disagreements of gateway and circuit, and the rejections of file and line. So are the records under one entry. Names are ordered by their bytes.
 - A circuit that one network lacks stays off the sheet, and is listed for that, with the slots that it has, even if the other network has it in two.
 - Nobody gets a slot that two circuits name, even if one of them has two ends that agree, since the other may be carrying traffic there.
-- On the lists, anything in a rejected line or a file's name that isn't printable UTF-8 is shown as U+FFFD.
+- On the lists and in a plan, anything in a rejected line or a file's name that isn't printable UTF-8 is shown as U+FFFD.
 - An order's names, numbers, blanks, comments, line ends and byte-order mark follow the exports' rules. There may be no orders.
 - A line of the orders is bad if it breaks those rules, calls its circuit `SPARE`, has a range that's backwards or outside 1 to 256, names a gateway twice, or names an earlier order's circuit. Only the first bad line is reported, and every line is counted, even a blank one or a comment.
 - The exports are read before the orders, so if both are at fault, it's the exports that are reported.

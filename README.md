@@ -78,6 +78,7 @@ Repeat the last three fields for each further gateway that the circuit crosses. 
 
     out/slotmap testdata/example --assign <<EOF
     ORDER,LON-NYC 003,NYC-1,1,4
+    ORDER,PAR-CHI 001,NYC-1,1,4
     ORDER,PAR-CHI 002,NYC-1,1,4
     ORDER,ROM-BOS 002,BOS-1,1,4
     EOF
@@ -86,13 +87,20 @@ Repeat the last three fields for each further gateway that the circuit crosses. 
 # LON-NYC 003: filled
 SDH,NYC-1,LON-NYC 003,1,1-1-2
 SONET,NYC-1,LON-NYC 003,1,1,2
+# PAR-CHI 001: filled
+# already in sdh.csv:4
+SDH,NYC-1,PAR-CHI 001,2,2-4-3
+# already in sonet.csv:4
+SONET,NYC-1,PAR-CHI 001,5,4,3
 # PAR-CHI 002: refused at NYC-1: its ends are in different slots
 # ROM-BOS 002: refused at BOS-1: a rejected record may hold any slot
 # Rejected records: 1
 # sdh.csv:6: L must be from 1 to 7
 ```
 
-Orders are taken in turn. At a gateway where a circuit has no accepted record, it gets the first free slot in the range, and both networks need a record. Where it has one, it keeps its slot, and only a network that lacks it needs a record. An order is filled at all of its gateways or at none, and these are the reasons for refusing it, in order:
+Orders are taken in turn. At a gateway where a circuit has no accepted record, it gets the first free slot in the range. Where it has one, it keeps its slot. Either way, the plan has both networks' records. One that the exports already have comes after a comment, which names the circuit's first accepted record in that network at that gateway, by file and then line. The others are to be added, and so is one that's only in a saved plan.
+
+An order is filled at all of its gateways or at none, and these are the reasons for refusing it, in order:
 
 1. `unknown gateway`: no accepted record names it, not even a spare one.
 2. `a rejected record may hold any slot`: the gateway is in doubt.
@@ -105,7 +113,7 @@ A gateway is **in doubt** if its name is the second field of a rejected line tha
 
 It exits with 1 if an order was refused or a record rejected, and otherwise with 0, even if other circuits disagree. It exits with 2 and prints no plan if the command line is wrong, the exports or the orders can't be read, or a line of the orders is bad, and then it says which. It exits with 3 if the plan couldn't be written.
 
-**A plan is itself an export. Saving it in the folder reserves its slots, but also makes its circuits pass for built:** they're on the sheet, whether or not either network has added them. So remove it once the networks' own exports have its records, or the work is called off. Until a plan is saved there or built, another run can give out the same slots. To save one, write it somewhere else and then move it in, since `>` would leave an empty export in the folder for that same run to find. Give it a name of its own, since a new plan doesn't repeat the records of one that's already there.
+**A plan is itself an export. Saving it in the folder reserves its slots, but also makes its circuits pass for built:** they're on the sheet, whether or not either network has added them. So remove it once the networks' own exports have its records, or the work is called off. Until a plan is saved there or built, another run can give out the same slots. To save one, write it somewhere else and then move it in, since `>` would leave an empty export in the folder for that same run to find. A plan holds its filled orders' slots by itself, but no others. So save one over an earlier plan only if it fills all of that plan's orders again, and otherwise give it a name of its own.
 
 ## Limits
 - A record with a wrong form, a number out of range or a bad gateway name holds nothing, since its slot would be a guess. It's listed as rejected, but the sheet can place another circuit in the slot that it meant.
@@ -142,9 +150,10 @@ Below, a record is a line that the module could split into names and numbers. A 
 **The plan**
 - An accepted order has printable names, in ASCII for its gateways, and no backwards range. It doesn't call its circuit `SPARE`, name a gateway twice, or repeat another order's circuit. Which lines are accepted, and what's read from them, is only tested.
 - Each order gets one answer, in turn. It's refused exactly when one of the six reasons above applies at one of its gateways, and then at the first such gateway, for the first reason.
-- Otherwise, at each of its gateways, it keeps its slot or gets the first in its range that no record holds and no earlier filled order got. So a refused order takes no slot. A network is asked for a record exactly when it lacks one.
+- Otherwise, at each of its gateways, it keeps its slot or gets the first in its range that no record holds and no earlier filled order got. So a refused order takes no slot. A record is marked as already there exactly when its network has one, and then with the first that was read.
 - No order is filled at a gateway that's in doubt, or in a slot that another circuit's record names, even one that was rejected for its circuit's name. Exactly the rejected lines that hold no slot put a gateway in doubt. Finding such a line's second field is only tested.
-- If the records that a plan asks for are added to those it was made from, every filled order's circuit is on the sheet, at each of its gateways and within its range. Every old row stays as it was, and neither the disagreements nor the shared slots gain an entry or a record. That the printed plan reads back as those records, with none rejected, is only tested.
+- If a plan's records are added to those it was made from, every filled order's circuit is on the sheet, at each of its gateways and within its range. Every old row stays as it was, and neither the disagreements nor the shared slots gain an entry or a record.
+- A plan's records put each filled order's circuit on the sheet in its planned slots, whichever of the old records are removed. Both of these take a plan to have two records for each slot. That the printed plan reads back as those records, with none rejected, is only tested.
 
 **The command**
 - Given a good command line without `--assign`, it writes a sheet exactly when the C module found exports, and read each to its end without an error. The sheet and the lists are made from every line that the module returned, and from no others.
@@ -160,7 +169,7 @@ The proofs don't rule out a crash, as when memory runs out.
 - How the orders' bytes become lines, names and numbers, and which bad line is reported.
 - That the exports are read once each and in order, and that a wrong command line exits with 2.
 
-test/model.py compares every line that the built program prints, and its exit code, with a separate model. It tries folders of several exports that are damaged or cut short, that crowd circuits, spare records and badly named ones into a few slots, and that fill eight gateways. test/plan_model.py does the same for plans, on nearly full VC-4s, gateways that have only spare records, damaged records and damaged orders, and also tries orders that fill eight gateways. It then saves each plan in its folder, and compares the sheets from before and after.
+test/model.py compares every line that the built program prints, and its exit code, with a separate model. It tries folders of several exports that are damaged or cut short, that crowd circuits, spare records and badly named ones into a few slots, and that fill eight gateways. test/plan_model.py does the same for plans, on nearly full VC-4s, gateways that have only spare records, damaged records and damaged orders, and also tries orders that fill eight gateways. It then saves each plan in its folder, and compares the sheets from before and after, and with the other exports removed.
 
 ## What's checked at run time
 The C module runs in a sandbox, where it can read only the folder that you name and the system's own programs and libraries. It can't write files or use the network, and package.stet refuses a build that leaves the sandbox out. Each of its answers is checked against its type.

@@ -79,6 +79,7 @@ fn assign(input: Str) -> u8 {
 test "the README's plan" {
   input = """
     ORDER,LON-NYC 003,NYC-1,1,4
+    ORDER,PAR-CHI 001,NYC-1,1,4
     ORDER,PAR-CHI 002,NYC-1,1,4
     ORDER,ROM-BOS 002,BOS-1,1,4
     """
@@ -87,6 +88,11 @@ test "the README's plan" {
     # LON-NYC 003: filled
     SDH,NYC-1,LON-NYC 003,1,1-1-2
     SONET,NYC-1,LON-NYC 003,1,1,2
+    # PAR-CHI 001: filled
+    # already in sdh.csv:4
+    SDH,NYC-1,PAR-CHI 001,2,2-4-3
+    # already in sonet.csv:4
+    SONET,NYC-1,PAR-CHI 001,5,4,3
     # PAR-CHI 002: refused at NYC-1: its ends are in different slots
     # ROM-BOS 002: refused at BOS-1: a rejected record may hold any slot
     # Rejected records: 1

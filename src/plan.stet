@@ -3,14 +3,14 @@ part plan_added
 
 import ./gateway { Gateway, comes_before }
 import ./orders { Crossing, Order, are_sound }
-import ./records { Circuit, Holder, Records }
+import ./records { Circuit, Holder, Records, Source }
 import ./sheet {
   CrossConnect, Place, Sheet, agrees, has_rival, is_alone, is_at, is_clash, place_of, slot_of,
 }
 import ./slots { Slot }
 
-// An ordered circuit's slot at one gateway, and which networks have to add a record of it.
-pub data Assignment { place: Place, needs_sdh: Bool, needs_sonet: Bool }
+// An ordered circuit's slot at one gateway, and where each network already has it, if it does.
+pub data Assignment { place: Place, sdh_source: Source?, sonet_source: Source? }
 
 pub type Refusal =
   | unknown_gateway
@@ -104,11 +104,12 @@ spec fn is_first_free(
   }
 }
 
-spec fn needs_what_it_lacks(assignment: Assignment, name: Str, holders: [Holder]) -> Bool {
-  gateway = assignment.place.gateway
-  has_sdh = any end in holders { is_end(end, name, gateway) and end.position is :sdh(_) }
-  has_sonet = any end in holders { is_end(end, name, gateway) and end.position is :sonet(_) }
-  assignment.needs_sdh != has_sdh and assignment.needs_sonet != has_sonet
+// Each source is that of the first of the circuit's ends in that network, if it has any.
+spec fn cites_first_ends(assignment: Assignment, name: Str, holders: [Holder]) -> Bool {
+  circuit = Circuit { gateway: assignment.place.gateway, name }
+  ends = holders.filter(holder => holder.circuit() == circuit)
+  assignment.sdh_source == ends.first_where(end => end.position is :sdh(_))?.source
+    and assignment.sonet_source == ends.first_where(end => end.position is :sonet(_))?.source
 }
 
 // The circuit keeps its slot, or if it has none, gets the first that's free in its range.
@@ -124,7 +125,7 @@ spec fn is_assignment_for(
   place.gateway == crossing.gateway
     and is_in_range(place.slot, crossing)
     and has_no_reason(name, crossing, records, earlier)
-    and needs_what_it_lacks(assignment, name, holders)
+    and cites_first_ends(assignment, name, holders)
     and if (any end in holders { is_end(end, name, place.gateway) }) {
       every end in holders {
         if is_end(end, name, place.gateway) { is_at(end, place) }
@@ -226,6 +227,9 @@ type Planner {
   claim every circuit, ends in @by_circuit {
     ends.size > 0 and every end in ends { @records.holders.has(end) and end.circuit() == circuit }
   }
+  claim every circuit, ends in @by_circuit {
+    ends == @records.holders.filter(holder => holder.circuit() == circuit)
+  }
   claim every holder in @records.holders {
     @by_place.get(place_of(holder)) is some(rivals) and rivals.has(holder)
   }
@@ -276,7 +280,7 @@ fn Planner.assignment_at(self, name: Str, crossing: Crossing) -> Assignment {
 
   ends = @by_circuit.get(Circuit { gateway, name }) else {
     place = @taken.first_free(crossing) else fail Refusal.no_free_slot
-    return Assignment { place, needs_sdh: true, needs_sonet: true }
+    return Assignment { place, sdh_source: none, sonet_source: none }
   }
 
   place = place_of(ends[0])
@@ -288,8 +292,8 @@ fn Planner.assignment_at(self, name: Str, crossing: Crossing) -> Assignment {
 
   Assignment {
     place,
-    needs_sdh: not ends.any(end => end.position is :sdh(_)),
-    needs_sonet: not ends.any(end => end.position is :sonet(_)),
+    sdh_source: ends.first_where(end => end.position is :sdh(_))?.source,
+    sonet_source: ends.first_where(end => end.position is :sonet(_))?.source,
   }
 }
 

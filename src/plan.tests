@@ -12,11 +12,12 @@ fn sdh(name: Str, m: M, vc4: Vc4 = 1, gateway: Str = "GW") -> Line {
 
 fn sonet(name: Str, m: M) -> Line { line_of("GW", name, :sonet(1, 1, m)) }
 
+// Gives the slot, and the networks that have yet to add it.
 fn describe(assignment: Assignment) -> Text {
   Address { vc4, k, l, m } = assignment.place.slot.address()
   "{assignment.place.gateway} {vc4} {k}-{l}-{m}"
-    + (if assignment.needs_sdh { " SDH" } else { "" })
-    + (if assignment.needs_sonet { " SONET" } else { "" })
+    + (if assignment.sdh_source is none { " SDH" } else { "" })
+    + (if assignment.sonet_source is none { " SONET" } else { "" })
 }
 
 // Each order is written without its first field.
@@ -41,6 +42,22 @@ test "a circuit keeps its slot, and only a network that lacks it needs a record"
   export = [sdh("a", 3), sdh("a", 3), sonet("b", 2), sdh("c", 1), sonet("c", 1)]
   expect plan(export, ["a,GW,1,1", "b,GW,1,1", "c,GW,1,1"])
     == ["GW 1 1-1-3 SONET", "GW 1 1-1-2 SDH", "GW 1 1-1-1"]
+}
+
+test "each network's first record of a circuit at the gateway is the one that's cited" {
+  export = [sdh("a", 1, gateway: "far"), sdh("b", 2), sonet("a", 1), sdh("a", 1)]
+  var records = Records.new()
+  for file in ["a.csv", "b.csv"] {
+    for index, line in export { records.add(file, Line { ..line, number: index + 1 }) }
+  }
+
+  assignment = Assignment {
+    place: Place { gateway: "GW", slot: Slot { sts1: 1, group: 1, vt2: 1 } },
+    sdh_source: Source { file: "a.csv", line: 4 },
+    sonet_source: Source { file: "a.csv", line: 3 },
+  }
+
+  expect answers_to(orders.parse("ORDER,a,GW,1,1"), records)[0].verdict == :filled([assignment])
 }
 
 test "a circuit's slot at one gateway has no bearing on another" {

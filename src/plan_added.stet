@@ -7,9 +7,7 @@ pub spec fn assignments_of(answer: Answer) -> [Assignment] {
 
 // The holder is a record that the plan has for this assignment, in any file and on any line.
 spec fn is_record_of(holder: Holder, name: Str, assignment: Assignment) -> Bool {
-  is_end(holder, name, assignment.place.gateway)
-    and is_at(holder, assignment.place)
-    and if holder.position is :sdh(_) { assignment.needs_sdh } else { assignment.needs_sonet }
+  is_end(holder, name, assignment.place.gateway) and is_at(holder, assignment.place)
 }
 
 spec fn is_planned(holder: Holder, answers: [Answer]) -> Bool {
@@ -27,7 +25,7 @@ spec fn has_records_of(holders: [Holder], name: Str, assignment: Assignment) -> 
     is_record_of(holder, name, assignment) and holder.position is :sonet(_)
   }
 
-  (has_sdh or not assignment.needs_sdh) and (has_sonet or not assignment.needs_sonet)
+  has_sdh and has_sonet
 }
 
 // `kept` has the plan's records and any number of the old ones, in any order, and no others.
@@ -52,7 +50,7 @@ spec fn adds_plan(merged: [Holder], records: Records, orders: [Order], answers: 
 
 // The circuit's old records at that gateway are all in the place, and no other record is.
 spec fn fits(assignment: Assignment, name: Str, holders: [Holder]) -> Bool {
-  needs_what_it_lacks(assignment, name, holders) and every holder in holders {
+  every holder in holders {
     is_end(holder, name, assignment.place.gateway) == is_at(holder, assignment.place)
   }
 }
@@ -144,9 +142,9 @@ spec fn all_built(answers: [Answer], holders: [Holder]) -> Bool {
   }
 }
 
-proof fn a_merger_builds_the_plan(merged: [Holder], holders: [Holder], answers: [Answer]) {
-  require is_merger(merged, holders, answers), all_fit(answers, holders), is_one_to_one(answers)
-  claim all_built(answers, merged)
+proof fn keeping_a_plan_builds_it(kept: [Holder], holders: [Holder], answers: [Answer]) {
+  require keeps_plan(kept, holders, answers), all_fit(answers, holders), is_one_to_one(answers)
+  claim all_built(answers, kept)
 }
 
 spec fn is_placed(holder: Holder, holders: [Holder]) -> Bool {
@@ -167,7 +165,7 @@ proof fn a_plan_is_built(merged: [Holder], records: Records, orders: [Order], an
 
   a_plan_fits(answers, orders, records)
   a_plan_is_one_to_one(answers, orders, records)
-  a_merger_builds_the_plan(merged, records.holders, answers)
+  keeping_a_plan_builds_it(merged, records.holders, answers)
 }
 
 pub proof fn filled_orders_are_on_the_sheet(
@@ -220,7 +218,7 @@ pub proof fn a_plan_holds_its_own_slots(
 
   a_plan_fits(answers, orders, records)
   a_plan_is_one_to_one(answers, orders, records)
-  prove all_built(answers, kept)
+  keeping_a_plan_builds_it(kept, records.holders, answers)
 }
 
 pub proof fn no_row_is_moved_or_lost(

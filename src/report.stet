@@ -135,19 +135,22 @@ table describe_refusal(refusal: Refusal) -> Str {
   :no_free_slot    => "no free slot"
 }
 
+fn add_record(edit out: Text, record: Str, already_in: Source?) {
+  if already_in is some(source) { out.add("# already in {describe_source(source)}\n") }
+  out.add("{record}\n")
+}
+
+// Records that the exports have are repeated, since this plan may replace the one that has them.
 fn add_records(edit out: Text, circuit: Str, assignment: Assignment) {
   Place { gateway, slot } = assignment.place
   address = slot.address()
-  if assignment.needs_sdh {
-    out.add("SDH,{gateway},{circuit},{address.vc4},{klm(address)}\n")
-  }
-
-  if assignment.needs_sonet {
-    out.add("SONET,{gateway},{circuit},{slot.sts1},{slot.group},{slot.vt2}\n")
-  }
+  sdh = "SDH,{gateway},{circuit},{address.vc4},{klm(address)}"
+  sonet = "SONET,{gateway},{circuit},{slot.sts1},{slot.group},{slot.vt2}"
+  add_record(edit out, sdh, assignment.sdh_source)
+  add_record(edit out, sonet, assignment.sonet_source)
 }
 
-// A plan is itself an export, so every line that isn't a record to add has to be a comment.
+// A plan is itself an export, so every line that isn't a record has to be a comment.
 pub fn plan_of(answers: [Answer], rejections: [Rejection]) -> Text {
   var out = ""
   for answer in answers {

@@ -140,13 +140,15 @@ test describe_reason {
 
 expect plan_of([], []) == "# Rejected records: 0\n"
 
-test "a plan has a comment for each order, and the records that a filled one needs" {
+test "a plan has a comment for each order, and both records at each gateway of a filled one" {
   slot = Slot { sts1: 5, group: 6, vt2: 3 }
+  sdh_source = Source { file: "a.csv", line: 4 }
+  sonet_source = Source { file: "b.csv", line: 9 }
   assignments = [
-    Assignment { place: Place { gateway: "D", slot }, needs_sdh: true, needs_sonet: true },
-    Assignment { place: Place { gateway: "C", slot }, needs_sdh: false, needs_sonet: false },
-    Assignment { place: Place { gateway: "B", slot }, needs_sdh: false, needs_sonet: true },
-    Assignment { place: Place { gateway: "A", slot }, needs_sdh: true, needs_sonet: false },
+    Assignment { place: Place { gateway: "D", slot }, sdh_source: none, sonet_source: none },
+    Assignment { place: Place { gateway: "C", slot }, sdh_source, sonet_source },
+    Assignment { place: Place { gateway: "B", slot }, sdh_source, sonet_source: none },
+    Assignment { place: Place { gateway: "A", slot }, sdh_source: none, sonet_source },
   ]
 
   answers = [
@@ -159,8 +161,16 @@ test "a plan has a comment for each order, and the records that a filled one nee
     # a: filled
     SDH,D,a,2,2-6-3
     SONET,D,a,5,6,3
+    # already in a.csv:4
+    SDH,C,a,2,2-6-3
+    # already in b.csv:9
+    SONET,C,a,5,6,3
+    # already in a.csv:4
+    SDH,B,a,2,2-6-3
     SONET,B,a,5,6,3
     SDH,A,a,2,2-6-3
+    # already in b.csv:9
+    SONET,A,a,5,6,3
     # Rejected records: 0
 
     """
@@ -170,6 +180,11 @@ test "a file's name can't put a record in a plan" {
   source = Source { file: "a{each("\n", "\r")}SDH,", line: 9 }
   expect plan_of([], [Rejection { reason: :out_of_range(:l), text: "x", source }])
     == "# Rejected records: 1\n# a\u{fffd}SDH,:9: L must be from 1 to 7\n"
+
+  place = Place { gateway: "A", slot: Slot { sts1: 1, group: 1, vt2: 1 } }
+  assignment = Assignment { place, sdh_source: source, sonet_source: none }
+  expect plan_of([Answer { circuit: "a", verdict: :filled([assignment]) }], [])
+    .starts_with("# a: filled\n# already in a\u{fffd}SDH,:9\nSDH,A,a,1,1-1-1\n")
 }
 
 test describe_refusal {

@@ -31,7 +31,7 @@ def orders_in(text):
 
 
 def slot_for(circuit, gateway, first, last, holders, spares, in_doubt, given):
-    """Returns the slot's index and the networks that have it, or the reason for a refusal."""
+    """Returns the slot's index and the circuit's records there, or the reason for a refusal."""
     here = [holder for holder in holders if holder.gateway == gateway]
     own = [holder for holder in here if holder.circuit == circuit]
     allowed = range(63 * (first - 1), 63 * last)
@@ -48,7 +48,7 @@ def slot_for(circuit, gateway, first, last, holders, spares, in_doubt, given):
         return "its slot is shared"
     if own[0].index not in allowed:
         return "its slot is outside those VC-4s"
-    return own[0].index, [end.network for end in own]
+    return own[0].index, own
 
 
 reached = collections.Counter()
@@ -70,11 +70,12 @@ def plan_for(exports, orders):
             code = 1
             continue
         lines.append(f"# {circuit}: filled")
-        for gateway, (index, networks) in slots.items():
+        for gateway, (index, own) in slots.items():
             given[gateway].add(index)
-            reached[frozenset(networks)] += 1
-            records = [record.decode() for record in both_ends(gateway, circuit, index)]
-            lines += [record for record in records if record.split(",")[0] not in networks]
+            reached[frozenset(end.network for end in own)] += 1
+            for network, record in zip(["SDH", "SONET"], both_ends(gateway, circuit, index)):
+                lines += [f"# already in {end.source}" for end in own if end.network == network][:1]
+                lines.append(record.decode())
     lines.append(f"# Rejected records: {len(rejections)}")
     lines += ["# " + rejection.split("\n")[1] for rejection in rejections]
     return code, "".join(line + "\n" for line in lines)

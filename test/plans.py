@@ -91,7 +91,7 @@ check("held_in_doubt", sdh.replace("BOS-1,N,", "NYC-1,N,"), sonet, orders, 1, ""
 # sdh.csv:5: K must be from 1 to 3
 """)
 
-# A circuit keeps its slot, and only a network that lacks it needs a record.
+# A circuit keeps its slot, and a record that a network already has comes after a comment.
 sdh = """\
 SDH,NYC-1,A,2,2-4-3
 SDH,NYC-1,A,2,2-4-3
@@ -111,13 +111,25 @@ ORDER,D,NYC-1,1,1,BOS-1,1,1
 """
 check("kept", sdh, sonet, orders, 0, """\
 # A: filled
+# already in sdh.csv:1
+SDH,NYC-1,A,2,2-4-3
 SONET,NYC-1,A,5,4,3
 # B: filled
 SDH,NYC-1,B,256,3-7-3
+# already in sonet.csv:1
+SONET,NYC-1,B,768,7,3
 # C: filled
+# already in sdh.csv:3
+SDH,NYC-1,C,1,1-1-1
+# already in sonet.csv:2
+SONET,NYC-1,C,1,1,1
 # D: filled
 SDH,NYC-1,D,1,1-1-2
 SONET,NYC-1,D,1,1,2
+# already in sdh.csv:4
+SDH,BOS-1,D,1,1-1-1
+# already in sonet.csv:3
+SONET,BOS-1,D,1,1,1
 # Rejected records: 0
 """)
 
@@ -193,6 +205,10 @@ SONET,NYC-1,S,10,1,1
 SDH,BOS-1,S,1,1-1-3
 SONET,BOS-1,S,1,1,3
 # 3.111: filled
+# already in sdh.csv:1
+SDH,NYC-1,3.111,3,1-1-1
+# already in sonet.csv:1
+SONET,NYC-1,3.111,7,1,1
 # Rejected records: 0
 """)
 
@@ -240,8 +256,14 @@ SONET,NYC-1,N1,1,1,3
 SDH,NYC-1,N2,1,1-2-1
 SONET,NYC-1,N2,1,2,1
 # HALF: filled
+# already in sdh.csv:2
+SDH,NYC-1,HALF,1,1-1-2
 SONET,NYC-1,HALF,1,1,2
 # A: filled
+# already in sdh.csv:1
+SDH,NYC-1,A,1,1-1-1
+# already in sonet.csv:1
+SONET,NYC-1,A,1,1,1
 # Rejected records: 0
 """)
 
