@@ -377,3 +377,9 @@ Rejected records: 1
 sdh.csv:2: L must be from 1 to 7
   SDH,NYC-1,SPARE,1,1-8-1
 """)
+
+# A comment can't swallow the records of an export whose lines end in some other way.
+problem = "a comment can't have U+2028, U+2029 or a control character other than a tab"
+for folder, end in [("next_line", "\x85"), ("separator", "\u2028"), ("form_feed", "\f")]:
+    exports = {"sdh.csv": f"# Export{end}SDH,NYC-1,A,1,1-1-1{end}SONET,NYC-1,A,1,1,1{end}"}
+    check(folder, exports, 2, err=f"slotmap: {folder}: sdh.csv:1: {problem}\n")

@@ -413,3 +413,16 @@ SDH,BOS-1,H,1,1-1-1
 SONET,BOS-1,H,1,1,1
 # Rejected records: 0
 """)
+
+# A comment can't swallow an export's records, or an order.
+problem = "a comment can't have U+2028, U+2029 or a control character other than a tab"
+exports = {
+    "sdh.csv": "SDH,NYC-1,SPARE,1,1-1-1\n",
+    "west.csv": "# Export\x85SDH,NYC-1,A,1,1-1-1\x85SONET,NYC-1,A,1,1,1\x85",
+}
+message = f"slotmap: swallowed: west.csv:1: {problem}\n"
+check_folder("swallowed", exports, "ORDER,N,NYC-1,1,1\n", 2, err=message)
+
+sdh, sonet = "SDH,NYC-1,A,1,1-1-1\n", "SONET,NYC-1,A,1,1,1\n"
+orders = "ORDER,N,NYC-1,1,1\n# next page\fORDER,O,NYC-1,1,1\n"
+check("swallowed_order", sdh, sonet, orders, 2, err=f"slotmap: line 2 of the orders: {problem}\n")
