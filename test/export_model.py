@@ -6,6 +6,7 @@ order, and parses with regular expressions.
 import collections
 import itertools
 import re
+import unicodedata
 
 
 def upto(highest):
@@ -79,6 +80,22 @@ def parse(line, source):
     if not is_gateway:
         raise Rejected("a gateway's name must be in ASCII")
     return end
+
+
+BAD_COMMENT = "a comment can't have U+2028, U+2029 or a control character other than a tab"
+
+
+def is_bad_comment(line):
+    if not line.lstrip(b" \t").startswith(b"#"):
+        return False
+    chars = set(line.decode(errors="replace")) - {"\t"}
+    return any(unicodedata.category(char) in ("Cc", "Zl", "Zp") for char in chars)
+
+
+def first_bad_comment(text):
+    """Returns its line's number, if there is one."""
+    lines = enumerate(text.removeprefix(BYTE_ORDER_MARK).splitlines(), 1)
+    return next((number for number, line in lines if is_bad_comment(line)), None)
 
 
 def read(exports):

@@ -6,7 +6,8 @@ import pathlib
 import random
 import subprocess
 
-from export_model import BYTE_ORDER_MARK, SLOTS, both_ends, damage, lists_of, scatter
+from export_model import BAD_COMMENT, BYTE_ORDER_MARK, SLOTS
+from export_model import both_ends, damage, first_bad_comment, lists_of, scatter
 
 
 def check(title, exports):
@@ -19,6 +20,10 @@ def check(title, exports):
     if empty := [name for name, export in exports.items() if not export]:
         message = b"slotmap: %s: %s: The file is empty\n" % (title.encode(), min(empty))
         assert (run.returncode, run.stdout, run.stderr) == (2, b"", message), f"{title}: {run}"
+        return None
+    if bad := list(filter(None, (first_bad_comment(exports[name]) for name in sorted(exports)))):
+        assert (run.returncode, run.stdout) == (2, b""), f"{title}: {run}"
+        assert run.stderr.endswith(f":{bad[0]}: {BAD_COMMENT}\n".encode()), f"{title}: {run}"
         return None
     assert run.stderr == b"", f"{title}: {run.stderr}"
 
@@ -80,6 +85,14 @@ for seed in range(200):
         pair = both_ends(gateway, rng.choice(LIKE_SPARE), rng.choice([0, 62, len(SLOTS) - 1]))
         lines += rng.choice([pair, pair * 2, pair[:1], pair[1:], [damage(rng, rng.choice(pair))]])
     check(f"spare{seed}", scatter(rng, lines))
+
+# Comments are damaged, and the first that's bad stops the run, whichever export it's in.
+reached = set()
+for seed in range(100):
+    rng = random.Random(seed)
+    lines = both_ends("GW", "a", 0) + [damage(rng, b"# A comment") for _ in range(3)]
+    reached.add(check(f"comments{seed}", scatter(rng, lines)) is None)
+assert reached == {True, False}
 
 # A drop can fail after any byte of any export, or of several. Only one with no bytes stops the run.
 NAMES = [b"a.csv", b"b.csv", b"c.csv"]

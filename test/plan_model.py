@@ -9,13 +9,15 @@ import re
 import subprocess
 
 from export_model import BYTE_ORDER_MARK, SLOTS, UNNAMED, UNSAFE
-from export_model import both_ends, damage, read, scatter
+from export_model import both_ends, damage, is_bad_comment, read, scatter
 
 
 def orders_in(text):
     """Returns each circuit's range at each of its gateways, or the number of the first bad line."""
     orders = {}
     for number, line in enumerate(text.removeprefix(BYTE_ORDER_MARK).splitlines(), 1):
+        if is_bad_comment(line):
+            return number
         line = re.sub("[ \t]*,[ \t]*", ",", line.decode(errors="surrogateescape")).strip(" \t")
         if line[:1] in ("", "#"):
             continue
