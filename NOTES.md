@@ -30,6 +30,7 @@
 - A circuit's ends are matched by the gateway's name and its own, so it may cross several gateways.
 - A name is printable UTF-8, isn't empty and has no comma. Control characters, line and paragraph separators, direction marks and U+10FE80 to U+10FEFF aren't printable. Quotes aren't special. A number is digits alone. A record that breaks these rules is rejected and listed.
 - Blanks around a field are ignored, and so is a byte-order mark at the start of an export. A record that follows one elsewhere, as where two exports were joined, is rejected. A line ends with LF, CR LF or CR.
+- The control characters that a comment can't have are U+0000 to U+001F but the tab, and U+007F to U+009F. They're found by their bytes in UTF-8, even if the rest of the comment isn't UTF-8. So a lone byte 0x85 isn't one.
 - A record with several faults is listed once, for the first that's found: its form, then its numbers from left to right, then whether its names are printable, and last whether its gateway's is in ASCII.
 - A rejected record is no circuit's end, so its circuit may also be listed as having no end in that network.
 - A record is spare if its circuit is exactly `SPARE` and nothing is wrong with it. It's no circuit's end, holds no slot, is never shown or counted, and doesn't affect the exit code. Its line still counts in line numbers.

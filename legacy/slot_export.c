@@ -189,17 +189,37 @@ static int read_line(struct sx_reader *reader, struct sx_span *text)
     return 0;
 }
 
+/* Looks for each character's bytes in UTF-8, since the rest of the comment needn't be UTF-8. */
+static int is_bad_comment(struct sx_span comment)
+{
+    const unsigned char *at = (const unsigned char *)comment.data, *end = at + comment.size;
+
+    for (; at < end; at++) {
+        if ((at[0] < 0x20 && at[0] != '\t') || at[0] == 0x7f)
+            return 1;
+        if (end - at >= 2 && at[0] == 0xc2 && at[1] >= 0x80 && at[1] <= 0x9f)
+            return 1; /* U+0080 to U+009F */
+        if (end - at >= 3 && at[0] == 0xe2 && at[1] == 0x80 && (at[2] == 0xa8 || at[2] == 0xa9))
+            return 1; /* U+2028 and U+2029 */
+    }
+    return 0;
+}
+
 int sx_next(struct sx_reader *reader, struct sx_line *line)
 {
-    do {
+    for (;;) {
         int error = read_line(reader, &line->text);
 
         if (error != 0)
             return error;
+        line->number = reader->line_number;
         line->text = trim(line->text);
-    } while (line->text.size == 0 || line->text.data[0] == '#');
+        if (line->text.size > 0 && line->text.data[0] != '#')
+            break;
+        if (is_bad_comment(line->text))
+            return SX_BAD_COMMENT;
+    }
 
-    line->number = reader->line_number;
     line->kind = parse(line);
     return 0;
 }
@@ -281,6 +301,7 @@ const char *sx_strerror(int error)
     case SX_NOT_A_FILE: return "Not a plain file";
     case SX_CHANGED: return "Changed while it was read";
     case SX_EMPTY: return "The file is empty";
+    case SX_BAD_COMMENT: return "A comment may hide other lines";
     default: return strerror(error);
     }
 }

@@ -57,6 +57,9 @@ int sx_open(const char *folder, const char *name, struct sx_reader **reader);
  * Returns 0, SX_END if there are no more, or an error for sx_strerror. If the export was written to
  * while it was open, it ends with SX_CHANGED, and the lines before that can't be trusted. An
  * export of zero bytes ends with SX_EMPTY, since that's what a failed drop leaves.
+ *
+ * It returns SX_BAD_COMMENT, and sets the line's number, for a comment that has U+2028, U+2029 or a
+ * control character other than a tab. The writer may have meant that to end the line.
  */
 int sx_next(struct sx_reader *reader, struct sx_line *line);
 
@@ -66,6 +69,7 @@ void sx_close(struct sx_reader *reader);
 #define SX_NOT_A_FILE (-2)
 #define SX_CHANGED (-3)
 #define SX_EMPTY (-4)
+#define SX_BAD_COMMENT (-5)
 
 const char *sx_strerror(int error);
 

@@ -67,6 +67,7 @@ static StetOutcome exports_Reader_next(Reader *self, StetOutcome ok(LineOrNone r
   struct sx_line line;
   int error = sx_next((struct sx_reader *)self, &line);
   if (error == SX_END) return ok((LineOrNone){.is_some = false});
+  if (error == SX_BAD_COMMENT) return fail_with_BadComment((BadComment){.line = line.number});
   if (error != 0) return stet_fail("%s", sx_strerror(error));
 
   Line value = {.number = line.number, .text = bytes_of(line.text), .content = content_of(&line)};

@@ -18,6 +18,9 @@ pub type Content = record(Record) | fault(Fault)
 // A line that's neither blank nor a comment.
 pub data Line { number: Int, text: List<u8>, content: Content } where number >= 1 and text.size > 0
 
+// A comment that has U+2028, U+2029 or a control character other than a tab.
+pub data BadComment { line: Int }
+
 pub port Exports {
   // Returns the exports' names, in no set order. They're bytes, since they may not be UTF-8.
   list(folder: grants.Readable) readonly -> List<List<u8>> fails glue.LibraryError
@@ -26,5 +29,5 @@ pub port Exports {
 
   // Returns none at the end of the export, or fails there if it has no bytes, or was written to
   // while it was open.
-  Reader.next(edit self) -> Line? fails glue.LibraryError
+  Reader.next(edit self) -> Line? fails glue.LibraryError | BadComment
 }

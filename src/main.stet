@@ -3,10 +3,11 @@
 // Prints the cross-connect sheet for the slot exports in a folder, and lists what doesn't fit. With
 // --assign, it prints a plan for the orders on standard input instead.
 import cli
+import glue
 import grants
 import io
 import system
-import ./exports { Exports, Reader, Record }
+import ./exports { BadComment, Exports, Reader, Record }
 import ./orders
 import ./plan
 import ./records {
@@ -89,7 +90,12 @@ fn read_export(folder: grants.Readable, name: [u8], edit records: Records) {
     var reader = Reader.open(folder, name)
     while reader.next() is some(line) { records.add(file, line) }
   } catch e {
-    fail Unreadable { message: "{file}: {e.message}" }
+    message = match e {
+      glue.LibraryError(error) => "{file}: {error.message}"
+      BadComment(comment) => "{file}:{comment.line}: {orders.Problem.bad_comment.message}"
+    }
+
+    fail Unreadable { message }
   }
 }
 

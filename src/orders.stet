@@ -9,6 +9,7 @@ pub data Order { circuit: Text, crossings: List<Crossing> }
 
 pub table Problem  | message: Str {
   bad_fields       | "expected ORDER,circuit and then gateway,first VC-4,last VC-4 for each gateway"
+  bad_comment      | "a comment can't have U+2028, U+2029 or a control character other than a tab"
   bad_circuit      | "the circuit must have a name in printable UTF-8"
   spare_circuit    | "a circuit can't be called SPARE, which marks an unused slot"
   bad_gateway      | "a gateway must have a name in printable ASCII"
@@ -49,6 +50,14 @@ pub spec fn are_sound(orders: [Order]) -> Bool {
 }
 
 const line_ends = ascii_set("\r\n")
+
+// Whatever wrote such a character may have meant it to end the line.
+fn is_bad_comment(line: [u8]) -> Bool {
+  line.starts_with("#") and line.utf8_lossy().chars.any(char => match Int(char) {
+    0..=0x08 | 0x0a..=0x1f | 0x7f..=0x9f | 0x2028 | 0x2029 => true
+    else => false
+  })
+}
 
 fn vc4_of(field: [u8]) -> Vc4? { Vc4.of(try field.parse_digits(10)) }
 
@@ -97,9 +106,10 @@ pub fn parse(input: [u8]) -> List<Order> {
     invariant every done in orders { circuits.has(done.circuit) }
 
     line = untrimmed.trim_chars(blanks)
+    number = index + 1
+    if is_bad_comment(line) { fail BadLine { number, problem: :bad_comment } }
     if line.is_empty() or line.starts_with("#") { continue }
 
-    number = index + 1
     order = order_of(line) catch problem { fail BadLine { number, problem } }
     if not circuits.add(order.circuit) { fail BadLine { number, problem: :repeated_circuit } }
     orders.push(order)

@@ -37,6 +37,12 @@ test "every line is counted, however it ends" {
 
 test "a comment needn't be UTF-8" { expect problem_of(concat(["# caf", [0xe9]])) is none }
 
+test "a comment can't have a character that may have been meant to end it" {
+  char = each("\0", "\x0b", "\x0c", "\x7f", "\u{85}", "\u{2028}", "\u{2029}")
+  expect problem_of(concat([" # caf", [0xe9], char, "ORDER,a,GW,1,1"])) == :bad_comment
+  expect problem_of(concat(["#\t\u{a0}\u{2026}\u{202e}", [0x85]])) is none
+}
+
 test "a line with the wrong fields is bad" {
   line = each("ORDER", "ORDER,a", "ORDER,a,GW,1", "ORDER,a,GW,1,1,", "ORDER,a,GW,1,1,far,1")
   expect problem_of(line) == :bad_fields

@@ -61,6 +61,24 @@ static void try_export(int blanks, const char *record, int start, int end, const
     assert(remove("exports/a.csv") == 0);
 }
 
+/* Reads a comment that ends with these bytes, after some blanks. */
+static int try_comment(int blanks, const char *last)
+{
+    FILE *file = fopen("exports/a.csv", "wb");
+    struct sx_reader *reader;
+    struct sx_line line;
+    int error;
+
+    assert(file != NULL);
+    fprintf(file, "#%*s%s", blanks, "", last);
+    assert(fclose(file) == 0);
+    assert(sx_open("exports", "a.csv", &reader) == 0);
+    error = sx_next(reader, &line);
+    sx_close(reader);
+    assert(remove("exports/a.csv") == 0);
+    return error;
+}
+
 int main(void)
 {
     struct sx_reader *reader;
@@ -82,6 +100,13 @@ int main(void)
     }
     for (kind = 0; kind < COUNT(kinds_seen); kind++)
         assert(kinds_seen[kind]);
+
+    /* A character may be cut short just where the buffer ends. */
+    for (blanks = 0; blanks < 300; blanks++) {
+        assert(try_comment(blanks, "\xc2") == SX_END);
+        assert(try_comment(blanks, "\xe2\x80") == SX_END);
+        assert(try_comment(blanks, "\xe2\x80\xa8") == SX_BAD_COMMENT);
+    }
 
     /* A failure mustn't leak the reader. */
     assert(sx_open("exports", "missing.csv", &reader) != 0);
