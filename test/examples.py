@@ -6,8 +6,8 @@ import subprocess
 
 
 def check(folder, exports, code, out="", err=""):
-    os.mkdir(folder)
     for name, text in exports.items():
+        pathlib.Path(folder, name).parent.mkdir(parents=True, exist_ok=True)
         pathlib.Path(folder, name).write_bytes(text.encode())
     run = subprocess.run([os.environ["PROGRAM"], folder], capture_output=True, timeout=60)
     assert run.stdout.decode() == out, f"{folder}: printed\n{run.stdout.decode()}"
@@ -383,3 +383,24 @@ problem = "a comment can't have U+2028, U+2029 or a control character other than
 for folder, end in [("next_line", "\x85"), ("separator", "\u2028"), ("form_feed", "\f")]:
     exports = {"sdh.csv": f"# Export{end}SDH,NYC-1,A,1,1-1-1{end}SONET,NYC-1,A,1,1,1{end}"}
     check(folder, exports, 2, err=f"slotmap: {folder}: sdh.csv:1: {problem}\n")
+
+# A subfolder isn't read, but it's named, unless it's hidden. Other comments are still ignored.
+exports = {
+    "sdh.csv": "# Export\tof Ålesund…\nSDH,NYC-1,A,1,1-1-1\n",
+    "sonet.csv": "SONET,NYC-1,A,1,1,1\n",
+    "east/sdh.csv": "SDH,NYC-1,B,1,1-1-1\n",
+    ".old/sdh.csv": "SDH,NYC-1,C,1,1-1-1\n",
+}
+check("subfolder", exports, 0, """\
+Cross-connects: 1
+
+NYC-1: VC-4 1 = STS-3c 1 (STS-1 1 to 3)
+  K-L-M  STS-1  VT group  VT2  Circuit
+  1-1-1      1         1    1  A
+
+Circuits whose ends disagree: 0
+
+Slots named by more than one circuit: 0
+
+Rejected records: 0
+""", "slotmap: subfolder: east: skipped, since subfolders aren't read\n")
