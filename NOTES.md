@@ -23,6 +23,7 @@
 - A gateway's name stands for one line, so a site with several lines gives each a name.
 - The names of the folder and its exports needn't be UTF-8. A folder with a line feed in its path is refused.
 - Subfolders and names that begin with a dot aren't exports, so an element manager can write a hidden file and then rename it.
+- Skipped subfolders are named one to a line, in order of their bytes, before the sheet or the plan is written. Empty ones are named too, but not those further down. A run that exits with 2 names none.
 - If an export can't be read, or is a link, a pipe or a device, no sheet is printed, since a missed record could hide a shared slot. A folder with no exports is an error too.
 - Nor is a sheet printed if an export's size or modification time changes while it's being read. Renaming a new file over it doesn't stop the run.
 - A drop during a run doesn't otherwise stop it, and each export is taken as it is when its turn comes.

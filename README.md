@@ -44,6 +44,8 @@ Each file in the folder has one record on a line. Blank lines and lines that beg
     SDH,gateway,circuit,VC-4,K-L-M
     SONET,gateway,circuit,STS-1,VT group,VT2
 
+Subfolders aren't read. A run that prints a sheet or a plan names each on standard error as skipped, unless its name begins with a dot. That doesn't change the exit code.
+
 A comment needn't be UTF-8, but it may not have U+2028, U+2029 or a control character other than a tab, since it could then swallow the lines after it. An export with such a comment can't be read, and standard error gives the file and the first such line. In the orders, it's a bad line.
 
 Write an export under a name that begins with a dot, and then rename it, since a half-written one can pass for complete. An export of zero bytes counts as one that can't be read, so give one that has no records a blank line or a comment. Save the sheet somewhere else, or a later run will read it as an export.
@@ -167,6 +169,7 @@ The proofs don't rule out a crash, as when memory runs out.
 ## What's only tested
 - The C module and src/exports.c: which files are exports, and how their bytes become lines, names and numbers. test/sanitize.sh also runs the module under the address and undefined-behavior sanitizers, if the C compiler has them.
 - That an export stops the run if it has zero bytes, or is written to while it's being read.
+- That each skipped subfolder is named.
 - Which comments are refused, in the exports and in the orders. test/comments.py tries every character.
 - The printed text: that it shows every entry, with the right words and numbers, in the right order, and with no control characters from the exports.
 - How the orders' bytes become lines, names and numbers, and which bad line is reported.

@@ -224,7 +224,7 @@ int sx_next(struct sx_reader *reader, struct sx_line *line)
     return 0;
 }
 
-int sx_list(const char *folder, void (*visit)(const char *name, void *context), void *context)
+int sx_list(const char *folder, sx_visitor *visit, void *context)
 {
     DIR *listing = opendir(folder);
     struct dirent *entry;
@@ -238,8 +238,7 @@ int sx_list(const char *folder, void (*visit)(const char *name, void *context), 
             continue;
         if (fstatat(dirfd(listing), entry->d_name, &status, AT_SYMLINK_NOFOLLOW) != 0)
             break;
-        if (!S_ISDIR(status.st_mode))
-            visit(entry->d_name, context);
+        visit(entry->d_name, S_ISDIR(status.st_mode), context);
     }
     error = errno;
     closedir(listing);

@@ -41,11 +41,13 @@ struct sx_line {
     int64_t numbers[4];
 };
 
+typedef void sx_visitor(const char *name, int is_subfolder, void *context);
+
 /*
- * Calls visit with the name of each export in folder, in no set order. That's every entry but the
- * subfolders and the names that begin with a dot. Returns 0, or an error for sx_strerror.
+ * Calls visit with each name in folder that doesn't begin with a dot, in no set order. All but the
+ * subfolders are exports. Returns 0, or an error for sx_strerror.
  */
-int sx_list(const char *folder, void (*visit)(const char *name, void *context), void *context);
+int sx_list(const char *folder, sx_visitor *visit, void *context);
 
 struct sx_reader;
 

@@ -45,12 +45,16 @@ static const char *path_of(Text folder) {
   return path;
 }
 
-static void add_name(const char *name, void *names) { stet_push((BytesList *)names, stet_bytes(name, strlen(name))); }
+static void add_name(const char *name, int is_subfolder, void *context) {
+  Listing *listing = context;
+  BytesList *names = is_subfolder ? &listing->subfolders : &listing->exports;
+  stet_push(names, stet_bytes(name, strlen(name)));
+}
 
-static StetOutcome exports_list(Text folder, StetOutcome ok(BytesList result)) {
-  BytesList names = {0};
-  int error = sx_list(path_of(folder), add_name, &names);
-  return error != 0 ? stet_fail("%s", sx_strerror(error)) : ok(names);
+static StetOutcome exports_list(Text folder, StetOutcome ok(Listing result)) {
+  Listing listing = {0};
+  int error = sx_list(path_of(folder), add_name, &listing);
+  return error != 0 ? stet_fail("%s", sx_strerror(error)) : ok(listing);
 }
 
 static StetOutcome exports_Reader_open(Text folder, Bytes name, StetOutcome ok(Reader *result)) {

@@ -21,9 +21,11 @@ pub data Line { number: Int, text: List<u8>, content: Content } where number >= 
 // A comment that has U+2028, U+2029 or a control character other than a tab.
 pub data BadComment { line: Int }
 
+// The names that don't begin with a dot, in no set order. They're bytes, as they may not be UTF-8.
+pub data Listing { exports: List<List<u8>>, subfolders: List<List<u8>> }
+
 pub port Exports {
-  // Returns the exports' names, in no set order. They're bytes, since they may not be UTF-8.
-  list(folder: grants.Readable) readonly -> List<List<u8>> fails glue.LibraryError
+  list(folder: grants.Readable) readonly -> Listing fails glue.LibraryError
 
   Reader.open(folder: grants.Readable, name: [u8]) -> Reader fails glue.LibraryError
 

@@ -13,8 +13,10 @@ fn record(circuit: Str, numbers: Numbers) -> Content {
 }
 
 test "the exports are the folder's files, without subfolders or hidden files" {
-  names = Exports.list(grants.readable("testdata/formats")).map(name => name.utf8_lossy())
+  listing = Exports.list(grants.readable("testdata/formats"))
+  names = listing.exports.map(name => name.utf8_lossy())
   expect names.sorted() == ["empty.csv", "faults.csv", "line_ends.csv", "records.csv"]
+  expect listing.subfolders.map(name => name.utf8_lossy()) == ["archive"]
 }
 
 test "records are read as they were written, whatever their range" {

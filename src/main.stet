@@ -33,6 +33,9 @@ table Outcome | exit_code: u8 {
 
 type Unreadable { message: Text }
 
+// What was read from the folder, and the names of the subfolders that weren't.
+type Contents { records: Records, subfolders: List<Text> }
+
 // Some line that the C module has returned has this holder's names and numbers.
 spec fn was_read(holder: Holder) -> Bool {
   any Exports.next(_) returned answer {
@@ -100,11 +103,12 @@ fn read_export(folder: grants.Readable, name: [u8], edit records: Records) {
 }
 
 // Fails unless every export is read to its end, since a missed record could hide a clash.
-fn read_exports(folder: grants.Readable) -> Records {
+fn read_exports(folder: grants.Readable) -> Contents {
   claim if succeeds { Exports.open never failed and Exports.next never failed }
   claim if succeeds {
-    any Exports.list(_) returned names {
-      names.size > 0 and every listed in names { read_export(name: listed) returned _ }
+    any Exports.list(_) returned listing {
+      listing.exports.size > 0
+        and every listed in listing.exports { read_export(name: listed) returned _ }
     }
   }
 
@@ -112,23 +116,23 @@ fn read_exports(folder: grants.Readable) -> Records {
   claim if succeeds {
     every Exports.next(_) returned answer {
       if answer is some(line) {
-        any file: Text { result.accounts_for(file, line) }
+        any file: Text { result.records.accounts_for(file, line) }
       }
     }
   }
 
   claim if succeeds {
-    every holder in result.holders { was_read(holder) }
+    every holder in result.records.holders { was_read(holder) }
   }
 
   claim if succeeds {
-    every rejection in result.rejections { was_refused(rejection) }
+    every rejection in result.records.rejections { was_refused(rejection) }
   }
 
   claim if succeeds {
     every gateway: Text {
-      result.spare_gateways.has(gateway) == has_spare_record(gateway)
-        and result.doubtful_gateways.has(gateway) == is_in_doubt(gateway)
+      result.records.spare_gateways.has(gateway) == has_spare_record(gateway)
+        and result.records.doubtful_gateways.has(gateway) == is_in_doubt(gateway)
     }
   }
 
@@ -137,14 +141,14 @@ fn read_exports(folder: grants.Readable) -> Records {
     Exports.list failed _
       or Exports.open failed _
       or Exports.next failed _
-      or any Exports.list(_) returned names { names.is_empty() }
+      or any Exports.list(_) returned listing { listing.exports.is_empty() }
   }
 
-  names = Exports.list(folder) catch e { fail Unreadable { message: e.message } }
-  if names.is_empty() { fail Unreadable { message: "There are no exports here" } }
+  found = Exports.list(folder) catch e { fail Unreadable { message: e.message } }
+  if found.exports.is_empty() { fail Unreadable { message: "There are no exports here" } }
 
   var records = Records.new()
-  in_order = names.sorted()
+  in_order = found.exports.sorted()
   for at, name in in_order {
     invariant every done in in_order[..at] { read_export(name: done) returned _ }
     invariant every gateway: Text {
@@ -155,14 +159,23 @@ fn read_exports(folder: grants.Readable) -> Records {
     read_export(folder, name, edit records)
   }
 
-  records
+  subfolders = found.subfolders.sorted().map(name => system.decode_file_name(name))
+  Contents { records, subfolders }
 }
 
 fn stop(outcome: Outcome, message: Str) -> u8 {
   io.report(outcome.exit_code, "slotmap: {system.unquoted_line(message)}")
 }
 
-fn print_plan(records: Records) -> u8 {
+// The output is made without whatever is in these subfolders, so the reader has to know of them.
+fn warn_of_skipped(folder: Str, subfolders: [Text]) {
+  for name in subfolders {
+    path = "{folder}: {name}"
+    Log.line("slotmap: {system.unquoted_line(path)}: skipped, since subfolders aren't read")
+  }
+}
+
+fn print_plan(records: Records, folder: Str, subfolders: [Text]) -> u8 {
   // The only plan that's printed is the one for these records and all of the orders.
   claim io.write_stdout.calls.size <= 1
   claim before io.write_stdout(printed) {
@@ -198,6 +211,7 @@ fn print_plan(records: Records) -> u8 {
   }
 
   answers = plan.answers_to(ordered, records)
+  warn_of_skipped(folder, subfolders)
   io.write_stdout(report.plan_of(answers, records.rejections)) catch e {
     return stop(:output_lost, "the plan is incomplete: {e}")
   }
@@ -245,14 +259,14 @@ fn main() -> u8 {
   claim io.write_stdout.calls.size <= 1
   claim before io.write_stdout(printed) {
     wants_plan() or any read_exports(_) returned read {
-      printed == report.text_of(Sheet.of(read.holders), read.rejections).bytes
+      printed == report.text_of(Sheet.of(read.records.holders), read.records.rejections).bytes
     }
   }
 
   // An engineer is never sent to a slot that may carry another circuit.
   claim before io.write_stdout(_) {
     wants_plan() or every read_exports(_) returned read {
-      every row in Sheet.of(read.holders).cross_connects { is_uncontested(row) }
+      every row in Sheet.of(read.records.holders).cross_connects { is_uncontested(row) }
     }
   }
 
@@ -265,7 +279,7 @@ fn main() -> u8 {
   // Nor can one gateway pass for two, by a character that's invisible or looks like another.
   claim before io.write_stdout(_) {
     wants_plan() or every read_exports(_) returned read {
-      every row in Sheet.of(read.holders).cross_connects {
+      every row in Sheet.of(read.records.holders).cross_connects {
         every byte in row.circuit.gateway.bytes { 0x20 <= byte <= 0x7e }
       }
     }
@@ -278,27 +292,28 @@ fn main() -> u8 {
   claim cli.read failed _ or read_exports called
   claim if io.write_stdout returned _ and not wants_plan() {
     every read_exports(_) returned read {
-      result == if is_all_placed(read) { 0 } else { 1 }
+      result == if is_all_placed(read.records) { 0 } else { 1 }
     }
   }
 
   // With --assign, the plan for all of the exports takes the sheet's place.
-  claim before print_plan(planned) {
-    wants_plan() and any read_exports(_) returned read { planned == read }
+  claim before print_plan(planned, _, _) {
+    wants_plan() and any read_exports(_) returned read { planned == read.records }
   }
 
   claim read_exports returned _ or io.write_stdout never called
   claim not wants_plan() or report.text_of never called
   claim not wants_plan()
     or not read_exports returned _
-    or any print_plan(_) returned code { result == code }
+    or any print_plan(_, _, _) returned code { result == code }
 
   options = cli.read<Options>("slotmap") catch e { return cli.report(e) }
-  records = read_exports(grants.readable(options.folder.path())) catch e {
-    return stop(:unreadable, "{options.folder.text()}: {e.message}")
+  folder = options.folder.text()
+  Contents { records, subfolders } = read_exports(grants.readable(options.folder.path())) catch e {
+    return stop(:unreadable, "{folder}: {e.message}")
   }
 
-  if options.assign { return print_plan(records) }
+  if options.assign { return print_plan(records, folder, subfolders) }
 
   sheet = Sheet.of(records.holders)
   prove every row in sheet.cross_connects {
@@ -310,6 +325,7 @@ fn main() -> u8 {
     every byte in row.circuit.gateway.bytes { 0x20 <= byte <= 0x7e }
   }
 
+  warn_of_skipped(folder, subfolders)
   io.write_stdout(report.text_of(sheet, records.rejections)) catch e {
     return stop(:output_lost, "the sheet is incomplete: {e}")
   }

@@ -1,7 +1,7 @@
 // These tests run main with the real C module, on the folders in testdata/.
 import glue
 import system { FakeEnv, FakeLog, FakeStdin, FakeStdout }
-import ./exports { Line, Record }
+import ./exports { Line, Listing, Record }
 
 with Env = FakeEnv.new(), Log = FakeLog.new(), Stdin = FakeStdin.new(""), Stdout = FakeStdout.new()
 
@@ -65,7 +65,8 @@ test "no sheet is printed if a later export fails partway" {
 }
 
 test "no sheet is printed if an export is gone by the time it's opened" {
-  Exports.list.answer_next([copy "sdh.csv".bytes, copy "vanished.csv".bytes])
+  exports: List<List<u8>> = [copy "sdh.csv".bytes, copy "vanished.csv".bytes]
+  Exports.list.answer_next(Listing { exports, subfolders: [] })
   expect run("testdata/example") == 2 and Stdout.out == ""
   expect Log.lines == ["slotmap: testdata/example: vanished.csv: No such file or directory"]
 }

@@ -27,14 +27,14 @@ static int is_within(struct sx_span part, struct sx_span whole)
            (size_t)(part.data - whole.data) <= whole.size - part.size;
 }
 
-static void read_export(const char *name, void *folder)
+static void read_export(const char *name, int is_subfolder, void *folder)
 {
     struct sx_reader *reader;
     struct sx_line line;
     int64_t previous = 0;
     int error = sx_open(folder, name, &reader);
 
-    assert(error == 0);
+    assert(!is_subfolder && error == 0);
     while ((error = sx_next(reader, &line)) == 0) {
         assert(line.number > previous && line.text.size > 0);
         assert(memchr(line.text.data, '\n', line.text.size) == NULL);
