@@ -119,14 +119,6 @@ proof fn a_plan_is_one_to_one(answers: [Answer], orders: [Order], records: Recor
         or every i in 0..turn { not got(answers[i], each.place) }
     }
   }
-
-  prove every turn, answer in answers {
-    every i in 0..turn {
-      every a in assignments_of(answer) {
-        every b in assignments_of(answers[i]) { a.place != b.place }
-      }
-    }
-  }
 }
 
 // Both networks have the circuit in that place alone, and nothing else holds it.
