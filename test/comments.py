@@ -54,7 +54,7 @@ allowed = sorted(set(CHARS) - {*bad, "\r", "\n"})
 assert not check("\n".join(f"#{char}" for char in allowed).encode())
 assert not check(b"\n".join(b"#%c" % byte for byte in range(0x80, 0x100)))
 
-# Whole and broken characters meet, so a bad one can follow bytes that aren't UTF-8, or be cut short.
+# Whole and broken characters meet, so a bad one can be cut short, or follow one that is.
 PIECES = [b"\xc2", b"\xe2", b"\xe2\x80", b"\xf0\x9f", b"\xff", b"\x80", b"\x85", b"\xa0", b"\xa8"]
 PIECES += [b"\xa9", b"\xaa", b"a", b"\t", b"\r#", b"\r\n #", b"\n\n#"]
 rng, reached = random.Random(0), set()

@@ -153,7 +153,7 @@ def joined(rng, lines):
 # Each gateway has a VC-4 that's nearly full, and records of every kind meet in the slots around it.
 GATEWAYS = ["GW", "gw", "#GW 2"]
 CIRCUITS = ["a", "A", "#9", '"10"', "\u00e9", "e\u0301", "\ufeffb", "b\u00a0", "c d", "ORDER"]
-for seed in range(300):
+for seed in range(500):
     rng = random.Random(seed)
     vc4 = rng.choice([1, 2, 255])
     start, lines = 63 * (vc4 - 1), [b"# A comment"]

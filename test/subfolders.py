@@ -1,5 +1,5 @@
 #!/usr/bin/env python3
-"""Checks that all that's in the folder is read, hidden or named as skipped, whatever it's called."""
+"""Checks that each entry in the folder is read, hidden or named as skipped, whatever its name."""
 import os
 import pathlib
 import random
