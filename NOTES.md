@@ -1,8 +1,7 @@
 # Notes
 
 ## Open questions
-- Should a `SPARE` record whose numbers are out of range be passed over too? Spare records are never to be listed, but SPEC.md and rule 4 say that any record out of range is. For now it's rejected and listed, and makes no gateway known.
-- What should an order for a circuit called `SPARE` get? Filling it would break rule 8, since its records would be spare. For now it's a bad line, as an order with any other unusable name is, so no plan is printed.
+None.
 
 ## Rules that must always hold
 1. Each of a VC-4's 63 tributaries has a SONET slot to itself, inside that VC-4's STS-3c.

@@ -39,14 +39,14 @@ sdh.csv:6: L must be from 1 to 7
 It exits with 0 if the three lists are empty, and with 1 if they aren't. It exits with 2 and prints no sheet if the command line is wrong or the exports can't be read, and with 3 if the sheet couldn't be written.
 
 ## The exports
-Each file in the folder has one record on a line. Blank lines and lines that begin with # are ignored.
+Each file in the folder has one record on a line. Blank lines are ignored, and so are comments, which begin with #.
 
     SDH,gateway,circuit,VC-4,K-L-M
     SONET,gateway,circuit,STS-1,VT group,VT2
 
-Subfolders aren't read. A run that prints a sheet or a plan names each on standard error as skipped, unless its name begins with a dot. That doesn't change the exit code.
-
 A comment needn't be UTF-8, but it may not have U+2028, U+2029 or a control character other than a tab, since it could then swallow the lines after it. An export with such a comment can't be read, and standard error gives the file and the first such line. In the orders, it's a bad line.
+
+Subfolders aren't read. A run that prints a sheet or a plan names each on standard error as skipped, unless its name begins with a dot. That doesn't change the exit code.
 
 Write an export under a name that begins with a dot, and then rename it, since a half-written one can pass for complete. An export of zero bytes counts as one that can't be read, so give one that has no records a blank line or a comment. Save the sheet somewhere else, or a later run will read it as an export.
 
@@ -66,7 +66,7 @@ An element manager may export an unused slot with `SPARE` as its circuit:
 
 slotmap passes over such a record. It's no circuit's end and holds no slot, it's never shown or counted, and it doesn't affect the exit code. It needs no partner in the other network, and may be repeated. Nor does it contradict another record of the same slot, which stays held, so a saved plan works while the exports still call its slots spare. A free slot needn't be marked, and `--assign` doesn't prefer one that is.
 
-The circuit has to be exactly `SPARE`, apart from blanks around it, so `Spare` and `SPARE 1` are ordinary circuits. A line with a wrong form, a number out of range or a bad gateway name is rejected and listed even if it says `SPARE`, and isn't a spare record.
+The circuit has to be exactly `SPARE`, apart from blanks around it, so `Spare` and `SPARE 1` are ordinary circuits. A line with a wrong form, a number out of range or a bad gateway name is rejected and listed even if it says `SPARE`, and isn't a spare record. It puts its gateway in doubt, as any such line does.
 
 **To open a new gateway** to `--assign`, give it one spare record, in either network and any slot. Orders can then have that slot or any other in their range.
 
@@ -102,7 +102,7 @@ SONET,NYC-1,PAR-CHI 001,5,4,3
 # sdh.csv:6: L must be from 1 to 7
 ```
 
-Orders are taken in turn. At a gateway where a circuit has no accepted record, it gets the first free slot in the range. Where it has one, it keeps its slot. Either way, the plan has both networks' records. One that the exports already have comes after a comment, which names the circuit's first accepted record in that network at that gateway, by file and then line. The others are to be added, and so is one that's only in a saved plan.
+Orders are taken in turn. At a gateway where a circuit has no accepted record, it gets the first free slot in the range. Where it has one, it keeps its slot. Either way, the plan has both networks' records. One that the exports already have comes after a comment, which names the circuit's first accepted record in that network at that gateway, by file and then line. A record with no such comment has to be added. A saved plan counts as an export, so one that's cited from a plan may not be built yet either.
 
 An order is filled at all of its gateways or at none, and these are the reasons for refusing it, in order:
 
@@ -117,13 +117,16 @@ A gateway is **in doubt** if its name is the second field of a rejected line tha
 
 It exits with 1 if an order was refused or a record rejected, and otherwise with 0, even if other circuits disagree. It exits with 2 and prints no plan if the command line is wrong, the exports or the orders can't be read, or a line of the orders is bad, and then it says which. It exits with 3 if the plan couldn't be written.
 
-**A plan is itself an export. Saving it in the folder reserves its slots, but also makes its circuits pass for built:** they're on the sheet, whether or not either network has added them. So remove it once the networks' own exports have its records, or the work is called off. Until a plan is saved there or built, another run can give out the same slots. To save one, write it somewhere else and then move it in, since `>` would leave an empty export in the folder for that same run to find. A plan holds its filled orders' slots by itself, but no others. So save one over an earlier plan only if it fills all of that plan's orders again, and otherwise give it a name of its own.
+**A plan is itself an export. Saving it in the folder reserves its slots, but also makes its circuits pass for built:** they're on the sheet, whether or not either network has added them. So remove it once the networks' own exports have its records, or the work is called off. Until a plan is saved there or built, another run can give out the same slots. To save one, write it somewhere else and then move it in, since `>` or `tee` would leave an empty export in the folder for that same run to find. A plan holds its filled orders' slots by itself, but no others. So save one over an earlier plan only if it fills all of that plan's orders again, and otherwise give it a name of its own.
 
 ## Limits
 - A record with a wrong form, a number out of range or a bad gateway name holds nothing, since its slot would be a guess. It's listed as rejected, but the sheet can place another circuit in the slot that it meant.
 - A line whose gateway is garbled protects nothing. If its second field isn't exactly the gateway's name, it's listed as rejected, but a plan can give its slot out.
+- An export whose lines end in some other way, and that doesn't begin with a comment, is one rejected line. It puts at most its first record's gateway in doubt.
 - A real circuit that's called `SPARE` is passed over too, with nothing listed, and its slots look free.
-- An export needs no end marker. One that stops after a whole record passes for complete, so it can hide a shared slot or make a taken one look free, with nothing listed.
+- An export needs no end marker. One that stops after a whole record passes for complete, so it can hide a shared slot or make a taken one look free, with nothing listed. One that stops after a byte-order mark or a comment passes for one with no records.
+- An old export counts like any other, so it keeps a ceased circuit on the sheet until it's removed.
+- Names that only look alike are different names. An order that spells a built circuit's name in another way gets a second slot, and a gateway that's spelled in two ways can hide a shared slot.
 - A circuit that moves from one export to another during a run can be missed, with nothing listed.
 - Only 2-megabit circuits are recorded, and none that fills a whole VC-4. So a plan takes such a VC-4 for empty, as it does one that the line doesn't have, and an order's range has to leave them out.
 - The orders need no end marker either, so a last line that's cut from `1,256` to `1,25` passes for whole.
@@ -154,10 +157,11 @@ Below, a record is a line that the module could split into names and numbers. A 
 **The plan**
 - An accepted order has printable names, in ASCII for its gateways, and no backwards range. It doesn't call its circuit `SPARE`, name a gateway twice, or repeat another order's circuit. Which lines are accepted, and what's read from them, is only tested.
 - Each order gets one answer, in turn. It's refused exactly when one of the six reasons above applies at one of its gateways, and then at the first such gateway, for the first reason.
-- Otherwise, at each of its gateways, it keeps its slot or gets the first in its range that no record holds and no earlier filled order got. So a refused order takes no slot. A record is marked as already there exactly when its network has one, and then with the first that was read.
-- No order is filled at a gateway that's in doubt, or in a slot that another circuit's record names, even one that was rejected for its circuit's name. Exactly the rejected lines that hold no slot put a gateway in doubt. Finding such a line's second field is only tested.
+- Otherwise, at each of its gateways, it keeps its slot or gets the first in its range that no record holds and no earlier filled order got. So a refused order takes no slot. The plan says where a network already has the circuit exactly when it does, and cites the first such record. That this is the first by file and line is only tested.
+- No order is filled at a gateway that's in doubt, or in a slot that another circuit's record names, even one that was rejected for its circuit's name. A spare record doesn't count.
+- A gateway is in doubt exactly when it's the second field of a rejected line that holds no slot. Finding that field is only tested.
 - If a plan's records are added to those it was made from, every filled order's circuit is on the sheet, at each of its gateways and within its range. Every old row stays as it was, and neither the disagreements nor the shared slots gain an entry or a record.
-- A plan's records put each filled order's circuit on the sheet in its planned slots, whichever of the old records are removed. Both of these take a plan to have two records for each slot. That the printed plan reads back as those records, with none rejected, is only tested.
+- A plan's records put each filled order's circuit on the sheet in its planned slots, whichever of the old records are removed. That the printed plan reads back as both networks' records for each of those slots, with none rejected, is only tested.
 
 **The command**
 - Given a good command line without `--assign`, it writes a sheet exactly when the C module found exports, and read each to its end without an error. The sheet and the lists are made from every line that the module returned, and from no others.
@@ -169,7 +173,7 @@ The proofs don't rule out a crash, as when memory runs out.
 ## What's only tested
 - The C module and src/exports.c: which files are exports, and how their bytes become lines, names and numbers. test/sanitize.sh also runs the module under the address and undefined-behavior sanitizers, if the C compiler has them.
 - That an export stops the run if it has zero bytes, or is written to while it's being read.
-- That each skipped subfolder is named.
+- That each skipped subfolder is named, and changes nothing else.
 - Which comments are refused, in the exports and in the orders. test/comments.py tries every character.
 - The printed text: that it shows every entry, with the right words and numbers, in the right order, and with no control characters from the exports.
 - How the orders' bytes become lines, names and numbers, and which bad line is reported.
@@ -181,4 +185,4 @@ test/model.py compares every line that the built program prints, and its exit co
 The C module runs in a sandbox, where it can read only the folder that you name and the system's own programs and libraries. It can't write files or use the network, and package.stet refuses a build that leaves the sandbox out. Each of its answers is checked against its type.
 
 ## Speed
-A million circuits (64 full gateways) took about 11 seconds and 1.4 GB, and as many slots that both networks mark spare about 6 seconds and 17 MB. Orders that fill eight gateways took under a second, and a million orders about 2 seconds and 0.4 GB, on top of the time and memory for reading the exports.
+A million circuits (64 full gateways) took about 11 seconds and 1.4 GB, and as many slots that both networks mark spare about 6 seconds and 17 MB. Orders that fill eight gateways took under a second, and a million orders about 3 seconds and 0.4 GB, on top of the time and memory for reading the exports.
