@@ -1,18 +1,10 @@
 #!/usr/bin/env python3
-"""Runs the built program on the owner's examples, and compares all that it prints."""
-import os
-import pathlib
-import subprocess
+"""Checks the sheet that the built program prints for each of the owner's cases, and a few more.
 
-
-def check(folder, exports, code, out="", err=""):
-    for name, text in exports.items():
-        pathlib.Path(folder, name).parent.mkdir(parents=True, exist_ok=True)
-        pathlib.Path(folder, name).write_bytes(text.encode())
-    run = subprocess.run([os.environ["PROGRAM"], folder], capture_output=True, timeout=60)
-    assert run.stdout.decode() == out, f"{folder}: printed\n{run.stdout.decode()}"
-    assert (run.returncode, run.stderr.decode()) == (code, err), f"{folder}: {run}"
-
+The cases are written out here because examples.jsonl and ticket.jsonl are the owner's, and are
+rewritten or removed between tickets. No test may read them.
+"""
+from harness import check_case
 
 # A record that's rejected only for its circuit's name holds its slot.
 exports = {
@@ -26,7 +18,7 @@ exports = {
         "SONET,NYC-1,B,1,1,2\n"
     ),
 }
-check("unnamed", exports, 1, """\
+check_case("unnamed", exports, 1, """\
 Cross-connects: 1
 
 NYC-1: VC-4 1 = STS-3c 1 (STS-1 1 to 3)
@@ -65,7 +57,7 @@ exports = {
         "SONET,NYC-1,B,5,4,3\n"
     ),
 }
-check("crowded", exports, 1, """\
+check_case("crowded", exports, 1, """\
 Cross-connects: 0
 
 Circuits whose ends disagree: 1
@@ -111,7 +103,7 @@ exports = {
         "SONET,NYC-1,X\x1b,2,1,1\n"
     ),
 }
-check("only_rejected", exports, 1, """\
+check_case("only_rejected", exports, 1, """\
 Cross-connects: 1
 
 NYC-1: VC-4 1 = STS-3c 1 (STS-1 1 to 3)
@@ -145,7 +137,7 @@ exports = {
     ),
     "sonet.csv": "SONET,NYC-1,A,4,1,1\n",
 }
-check("guesses", exports, 1, """\
+check_case("guesses", exports, 1, """\
 Cross-connects: 1
 
 NYC-1: VC-4 2 = STS-3c 2 (STS-1 4 to 6)
@@ -187,7 +179,7 @@ exports = {
         "SONET,ZRH ~1,Zürich 東京,1,1,1\n"
     ),
 }
-check("look_alikes", exports, 1, """\
+check_case("look_alikes", exports, 1, """\
 Cross-connects: 2
 
 NYC-1: VC-4 1 = STS-3c 1 (STS-1 1 to 3)
@@ -226,7 +218,7 @@ exports = {
     "sdh-east.csv": "",
     "sonet.csv": "SONET,NYC-1,A,1,1,1\n",
 }
-check("zero_bytes", exports, 2, err="slotmap: zero_bytes: sdh-east.csv: The file is empty\n")
+check_case("zero_bytes", exports, 2, err="slotmap: zero_bytes: sdh-east.csv: The file is empty\n")
 
 # One with anything in it can, and a hidden file is ignored.
 exports = {
@@ -236,7 +228,7 @@ exports = {
     "sdh-north.csv": "# no circuits yet",
     "sonet.csv": "SONET,NYC-1,A,1,1,1\n",
 }
-check("nearly_empty", exports, 0, """\
+check_case("nearly_empty", exports, 0, """\
 Cross-connects: 1
 
 NYC-1: VC-4 1 = STS-3c 1 (STS-1 1 to 3)
@@ -265,7 +257,7 @@ exports = {
         "SONET,NYC-1,SPARE,768,7,3\n"
     ),
 }
-check("spare", exports, 0, """\
+check_case("spare", exports, 0, """\
 Cross-connects: 1
 
 NYC-1: VC-4 1 = STS-3c 1 (STS-1 1 to 3)
@@ -284,7 +276,7 @@ exports = {
     "sdh.csv": "SDH,BOS-1,SPARE,1,1-1-1\n",
     "sonet.csv": "SONET,BOS-1,SPARE,1,1,1\n",
 }
-check("only_spare", exports, 0, """\
+check_case("only_spare", exports, 0, """\
 Cross-connects: 0
 
 Circuits whose ends disagree: 0
@@ -311,7 +303,7 @@ exports = {
         "SONET,NYC-1,SPARE,1,1,2\n"
     ),
 }
-check("spare_and_held", exports, 1, """\
+check_case("spare_and_held", exports, 1, """\
 Cross-connects: 1
 
 NYC-1: VC-4 1 = STS-3c 1 (STS-1 1 to 3)
@@ -342,7 +334,7 @@ exports = {
         "SONET,Zürich,SPARE,1,1,1\n"
     ),
 }
-check("like_spare", exports, 1, """\
+check_case("like_spare", exports, 1, """\
 Cross-connects: 2
 
 NYC-1: VC-4 1 = STS-3c 1 (STS-1 1 to 3)
@@ -365,7 +357,7 @@ sonet.csv:3: a gateway's name must be in ASCII
 
 # A record that's out of range is always listed. A spare one's line counts in line numbers.
 exports = {"sdh.csv": "SDH,NYC-1,SPARE,1,1-7-1\nSDH,NYC-1,SPARE,1,1-8-1\n"}
-check("spare_out_of_range", exports, 1, """\
+check_case("spare_out_of_range", exports, 1, """\
 Cross-connects: 0
 
 Circuits whose ends disagree: 0
@@ -382,7 +374,7 @@ sdh.csv:2: L must be from 1 to 7
 problem = "a comment can't have U+2028, U+2029 or a control character other than a tab"
 for folder, end in [("next_line", "\x85"), ("separator", "\u2028"), ("form_feed", "\f")]:
     exports = {"sdh.csv": f"# Export{end}SDH,NYC-1,A,1,1-1-1{end}SONET,NYC-1,A,1,1,1{end}"}
-    check(folder, exports, 2, err=f"slotmap: {folder}: sdh.csv:1: {problem}\n")
+    check_case(folder, exports, 2, err=f"slotmap: {folder}: sdh.csv:1: {problem}\n")
 
 # A subfolder isn't read, but it's named, unless it's hidden. Other comments are still ignored.
 exports = {
@@ -391,7 +383,7 @@ exports = {
     "east/sdh.csv": "SDH,NYC-1,B,1,1-1-1\n",
     ".old/sdh.csv": "SDH,NYC-1,C,1,1-1-1\n",
 }
-check("subfolder", exports, 0, """\
+check_case("subfolder", exports, 0, """\
 Cross-connects: 1
 
 NYC-1: VC-4 1 = STS-3c 1 (STS-1 1 to 3)

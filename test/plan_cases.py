@@ -1,25 +1,16 @@
 #!/usr/bin/env python3
-"""Runs the built program on the owner's examples of orders, and compares all that it prints."""
+"""Checks the plan that the built program prints for each of the owner's cases, and a few more.
+
+sheet_cases.py says why they're written out.
+"""
 import itertools
-import os
-import pathlib
-import subprocess
+
+from harness import check_case
 
 
-def check_folder(folder, texts, orders, code, out="", err=""):
-    exports = {name: text.encode() for name, text in texts.items()}
-    os.mkdir(folder)
-    for name, export in exports.items():
-        pathlib.Path(folder, name).write_bytes(export)
-    command = [os.environ["PROGRAM"], folder, "--assign"]
-    run = subprocess.run(command, input=orders.encode(), capture_output=True, timeout=60)
-    assert run.stdout.decode() == out, f"{folder}: printed\n{run.stdout.decode()}"
-    assert (run.returncode, run.stderr.decode()) == (code, err), f"{folder}: {run}"
-    assert {file.name: file.read_bytes() for file in pathlib.Path(folder).iterdir()} == exports
-
-
-def check(folder, sdh, sonet, orders, code, out="", err=""):
-    check_folder(folder, {"sdh.csv": sdh, "sonet.csv": sonet}, orders, code, out, err)
+def check(name, sdh, sonet, orders, code, out="", err=""):
+    """Most cases have one export from each network."""
+    check_case(name, {"sdh.csv": sdh, "sonet.csv": sonet}, code, out, err, orders)
 
 
 # A new circuit gets the first free slot, and orders are written as exports are.
@@ -386,7 +377,8 @@ exports = {
     "sonet.csv": "SONET,NYC-1,A,1,1,1\n",
     "plan.csv": "# N: filled\nSDH,NYC-1,N,1,1-1-2\nSONET,NYC-1,N,1,1,2\n# Rejected records: 0\n",
 }
-check_folder("again", exports, "ORDER,N,NYC-1,1,1\nORDER,O,NYC-1,1,1\n", 0, """\
+orders = "ORDER,N,NYC-1,1,1\nORDER,O,NYC-1,1,1\n"
+check_case("again", exports, 0, orders=orders, out="""\
 # N: filled
 # already in plan.csv:2
 SDH,NYC-1,N,1,1-1-2
@@ -403,7 +395,7 @@ exports = {
     "a.csv": "SDH,BOS-1,H,1,1-1-1\n# east\nSONET, NYC-1 ,H,005,4,3\n",
     "b.csv": "SONET,NYC-1,H,5,4,3\nSDH,BOS-1,H,1,1-1-1\nSONET,BOS-1,SPARE,1,1,1\n",
 }
-check_folder("first_record", exports, "ORDER,H,NYC-1,1,2,BOS-1,1,1\n", 0, """\
+check_case("first_record", exports, 0, orders="ORDER,H,NYC-1,1,2,BOS-1,1,1\n", out="""\
 # H: filled
 SDH,NYC-1,H,2,2-4-3
 # already in a.csv:3
@@ -421,7 +413,7 @@ exports = {
     "west.csv": "# Export\x85SDH,NYC-1,A,1,1-1-1\x85SONET,NYC-1,A,1,1,1\x85",
 }
 message = f"slotmap: swallowed: west.csv:1: {problem}\n"
-check_folder("swallowed", exports, "ORDER,N,NYC-1,1,1\n", 2, err=message)
+check_case("swallowed", exports, 2, orders="ORDER,N,NYC-1,1,1\n", err=message)
 
 sdh, sonet = "SDH,NYC-1,A,1,1-1-1\n", "SONET,NYC-1,A,1,1,1\n"
 orders = "ORDER,N,NYC-1,1,1\n# next page\fORDER,O,NYC-1,1,1\n"
