@@ -418,3 +418,32 @@ check_case("swallowed", exports, 2, orders="ORDER,N,NYC-1,1,1\n", err=message)
 sdh, sonet = "SDH,NYC-1,A,1,1-1-1\n", "SONET,NYC-1,A,1,1,1\n"
 orders = "ORDER,N,NYC-1,1,1\n# next page\fORDER,O,NYC-1,1,1\n"
 check("swallowed_order", sdh, sonet, orders, 2, err=f"slotmap: line 2 of the orders: {problem}\n")
+
+# Neither the sheet's lists nor what's in a subfolder affects a plan's exit code.
+exports = {
+    "sdh.csv": "SDH,G,X,1,1-1-1\nSDH,G,Y,1,1-1-1\n",
+    "sonet.csv": "SONET,G,X,1,1,2\n",
+    "west/sdh.csv": "SDH,G,W,1,1-1-3\nSDH,G,V,1,1-8-1\n",
+}
+message = "slotmap: subfolder: west: skipped, since subfolders aren't read\n"
+check_case("subfolder", exports, 0, orders="ORDER,N,G,1,1\n", err=message, out="""\
+# N: filled
+SDH,G,N,1,1-1-3
+SONET,G,N,1,1,3
+# Rejected records: 0
+""")
+
+# If the exports and the orders are both at fault, it's the exports that are reported.
+message = "slotmap: both_at_fault: sonet.csv: The file is empty\n"
+check("both_at_fault", "SDH,G,A,1,1-1-1\n", "", "ORDER,N,G,2,1\n", 2, err=message)
+
+# An order's gateway must be in ASCII, though its circuit needn't be.
+exports = {"sdh.csv": "SDH,G,A,1,1-1-1\n"}
+orders = "ORDER,Zürich 1,G,1,1\nORDER,N,Zürich,1,1\n"
+message = "slotmap: line 2 of the orders: a gateway must have a name in printable ASCII\n"
+check_case("not_ascii", exports, 2, orders=orders, err=message)
+
+# Blanks don't make a different gateway, but case does.
+orders = "ORDER,M,G,1,1,g,1,1\n\nORDER,N,G,1,1,H,1,1, G ,2,2\n"
+message = "slotmap: line 3 of the orders: a gateway is named twice\n"
+check_case("named_twice", exports, 2, orders=orders, err=message)

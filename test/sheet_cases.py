@@ -396,3 +396,130 @@ Slots named by more than one circuit: 0
 
 Rejected records: 0
 """, "slotmap: subfolder: east: skipped, since subfolders aren't read\n")
+
+# A circuit is judged separately at each gateway, and names are in order of their bytes.
+exports = {
+    "sdh.csv": (
+        "SDH,NYC-1,Through,4,2-5-1\n"
+        "SDH,BOS-1,Through,1,3-1-2\n"
+        "SDH,NYC-1,b 10,1,1-1-1\n"
+        "SDH,NYC-1,b 10,1,1-1-2\n"
+    ),
+    "sonet.csv": (
+        "SONET,NYC-1,Through,11,5,1\n"
+        "SONET,BOS-1,Through,3,2,1\n"
+        "SONET,NYC-1,b 9,2,1,1\n"
+        "SONET,NYC-1,b 10,1,1,1\n"
+        "SONET,NYC-1,Z,3,1,1\n"
+    ),
+}
+check_case("through", exports, 1, """\
+Cross-connects: 1
+
+NYC-1: VC-4 4 = STS-3c 4 (STS-1 10 to 12)
+  K-L-M  STS-1  VT group  VT2  Circuit
+  2-5-1     11         5    1  Through
+
+Circuits whose ends disagree: 4
+
+BOS-1: Through: its ends are in different slots
+  SDH has VC-4 1 TU-12 3-1-2 = STS-3c 1 STS-1 3 VT group 1 VT2 2 (sdh.csv:2)
+  SONET has STS-3c 1 STS-1 3 VT group 2 VT2 1 = VC-4 1 TU-12 3-2-1 (sonet.csv:2)
+
+NYC-1: Z: it has no SDH end
+  SONET has STS-3c 1 STS-1 3 VT group 1 VT2 1 = VC-4 1 TU-12 3-1-1 (sonet.csv:5)
+
+NYC-1: b 10: its ends are in different slots
+  SDH has VC-4 1 TU-12 1-1-1 = STS-3c 1 STS-1 1 VT group 1 VT2 1 (sdh.csv:3)
+  SDH has VC-4 1 TU-12 1-1-2 = STS-3c 1 STS-1 1 VT group 1 VT2 2 (sdh.csv:4)
+  SONET has STS-3c 1 STS-1 1 VT group 1 VT2 1 = VC-4 1 TU-12 1-1-1 (sonet.csv:4)
+
+NYC-1: b 9: it has no SDH end
+  SONET has STS-3c 1 STS-1 2 VT group 1 VT2 1 = VC-4 1 TU-12 2-1-1 (sonet.csv:3)
+
+Slots named by more than one circuit: 0
+
+Rejected records: 0
+""")
+
+# A record is rejected for its first fault, and the last slot of a line is in range.
+exports = {
+    "a.csv": (
+        "SDH,G,A,257,4-1-1\n"
+        "SDH,G,B,1,1-1-4\n"
+        "SONET,G,C,769,1,1\n"
+        "SONET,G,D,1,0,1\n"
+        "SONET,G,,1,1,4\n"
+        "SDH,G,F,18446744073709551617,1-1-1\n"
+        "SONET,G,H,-1,1,1\n"
+        "SDH,G,I,256,3-7-3\n"
+        "SONET,G,I,768,7,3\n"
+    ),
+}
+check_case("ranges", exports, 1, """\
+Cross-connects: 1
+
+G: VC-4 256 = STS-3c 256 (STS-1 766 to 768)
+  K-L-M  STS-1  VT group  VT2  Circuit
+  3-7-3    768         7    3  I
+
+Circuits whose ends disagree: 0
+
+Slots named by more than one circuit: 0
+
+Rejected records: 7
+
+a.csv:1: the VC-4 must be from 1 to 256
+  SDH,G,A,257,4-1-1
+
+a.csv:2: M must be from 1 to 3
+  SDH,G,B,1,1-1-4
+
+a.csv:3: the STS-1 must be from 1 to 768
+  SONET,G,C,769,1,1
+
+a.csv:4: the VT group must be from 1 to 7
+  SONET,G,D,1,0,1
+
+a.csv:5: the VT2 must be from 1 to 3
+  SONET,G,,1,1,4
+
+a.csv:6: a number is far too large
+  SDH,G,F,18446744073709551617,1-1-1
+
+a.csv:7: expected SONET,gateway,circuit,STS-1,VT group,VT2
+  SONET,G,H,-1,1,1
+""")
+
+# Blanks, leading zeros and any line end are accepted, but a byte-order mark only at the start.
+exports = {
+    "sdh.csv": "\ufeffSDH,G,A,010,1-02-3\r\n\r\n SDH ,\tG , B , 2 , 3-1-1 \rSDH,G,C,2,1-7-1",
+    "sonet.csv": "# SONET\rSONET,G,A,28,2,3\nSONET,G,B,6,1,1\r\n\ufeffSONET,G,C,4,7,1\n",
+}
+check_case("line_ends", exports, 1, """\
+Cross-connects: 2
+
+G: VC-4 2 = STS-3c 2 (STS-1 4 to 6)
+  K-L-M  STS-1  VT group  VT2  Circuit
+  3-1-1      6         1    1  B
+
+G: VC-4 10 = STS-3c 10 (STS-1 28 to 30)
+  K-L-M  STS-1  VT group  VT2  Circuit
+  1-2-3     28         2    3  A
+
+Circuits whose ends disagree: 1
+
+G: C: it has no SONET end
+  SDH has VC-4 2 TU-12 1-7-1 = STS-3c 2 STS-1 4 VT group 7 VT2 1 (sdh.csv:4)
+
+Slots named by more than one circuit: 0
+
+Rejected records: 1
+
+sonet.csv:4: a record must begin with SDH or SONET
+  \ufeffSONET,G,C,4,7,1
+""")
+
+# Neither a subfolder nor a hidden file is an export, and a run that stops names no subfolder.
+exports = {"east/sdh.csv": "SDH,G,A,1,1-1-1\n", ".upload.csv": "SDH,G,A,1,1-1-1\n"}
+check_case("no_exports", exports, 2, err="slotmap: no_exports: There are no exports here\n")
