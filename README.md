@@ -179,7 +179,7 @@ The proofs don't rule out a crash, as when memory runs out.
 - How the orders' bytes become lines, names and numbers, and which bad line is reported.
 - That the exports are read once each and in order, and that a wrong command line exits with 2.
 
-test/model.py compares every line that the built program prints, and its exit code, with a separate model. It tries folders of several exports that are damaged or cut short, that crowd circuits, spare records and badly named ones into a few slots, and that fill eight gateways. test/plan_model.py does the same for plans, on nearly full VC-4s, gateways that have only spare records, damaged records and damaged orders, and also tries orders that fill eight gateways. It then saves each plan in its folder, and compares the sheets from before and after, and with the other exports removed.
+test/compare_sheets.py compares every line that the built program prints, and its exit code, with a separate model. It tries folders of several exports that are damaged or cut short, that crowd circuits, spare records and badly named ones into a few slots, and that fill eight gateways. test/compare_plans.py does the same for plans, on nearly full VC-4s, gateways that have only spare records, damaged records and damaged orders, and also tries orders that fill eight gateways. It then saves each plan in its folder, and compares the sheets from before and after, and with the other exports removed.
 
 ## What's checked at run time
 The C module runs in a sandbox, where it can read only the folder that you name and the system's own programs and libraries. It can't write files or use the network, and package.stet refuses a build that leaves the sandbox out. Each of its answers is checked against its type.

@@ -5,7 +5,7 @@ import pathlib
 import random
 import subprocess
 
-from export_model import BAD_COMMENT, BYTE_ORDER_MARK, first_bad_comment
+from sheet_model import BAD_COMMENT, BYTE_ORDER_MARK, first_bad_comment
 
 folder = pathlib.Path("exports")
 folder.mkdir()

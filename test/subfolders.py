@@ -7,7 +7,7 @@ import re
 import shutil
 import subprocess
 
-from export_model import both_ends
+from sheet_model import both_ends
 
 # These are the options and input for a sheet, a plan, a refused order and a bad one.
 COMMANDS = [([], b"")] + [

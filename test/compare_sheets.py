@@ -1,40 +1,29 @@
 #!/usr/bin/env python3
-"""Compares all that the built program prints with a plain model, on folders of several exports."""
+"""Compares all that the built program prints with sheet_model.py, on folders of several exports."""
 import itertools
-import os
-import pathlib
 import random
-import subprocess
 
-from export_model import BAD_COMMENT, BYTE_ORDER_MARK, SLOTS
-from export_model import both_ends, damage, first_bad_comment, lists_of, scatter
+from harness import Run, assert_same, run, write_folder
+from inputs import damage, scatter
+from sheet_model import BAD_COMMENT, BYTE_ORDER_MARK, SLOTS, both_ends, first_bad_comment, lists_of
 
 
 def check(title, exports):
     """Runs the program on these exports, and returns the number of entries in each list, if any."""
-    folder = pathlib.Path(title)
-    folder.mkdir()
-    for name, export in exports.items():
-        (folder / os.fsdecode(name)).write_bytes(export)
-    run = subprocess.run([os.environ["PROGRAM"], folder], capture_output=True, timeout=120)
+    got = run(write_folder(title, exports))
     if empty := [name for name, export in exports.items() if not export]:
-        message = b"slotmap: %s: %s: The file is empty\n" % (title.encode(), min(empty))
-        assert (run.returncode, run.stdout, run.stderr) == (2, b"", message), f"{title}: {run}"
+        message = f"slotmap: {title}: {min(empty).decode()}: The file is empty\n"
+        assert_same(title, got, Run(2, "", message))
         return None
     if bad := list(filter(None, (first_bad_comment(exports[name]) for name in sorted(exports)))):
-        assert (run.returncode, run.stdout) == (2, b""), f"{title}: {run}"
-        assert run.stderr.endswith(f":{bad[0]}: {BAD_COMMENT}\n".encode()), f"{title}: {run}"
+        assert (got.code, got.out) == (2, ""), f"{title}: {got}"
+        assert got.err.endswith(f":{bad[0]}: {BAD_COMMENT}\n"), f"{title}: {got}"
         return None
-    assert run.stderr == b"", f"{title}: {run.stderr}"
 
     lists = lists_of(exports)
     report = "\n".join(f"{name}: {len(each)}\n{''.join(each)}" for name, each in lists.items())
-    pairs = itertools.zip_longest(run.stdout.decode().split("\n"), report.split("\n"))
-    for number, (got, expected) in enumerate(pairs, 1):
-        assert got == expected, f"{title}: line {number} is {got!r:.200}, not {expected!r:.200}"
-
     counts = [len(entries) for entries in lists.values()]
-    assert run.returncode == int(any(counts[1:])), f"{title}: exit code {run.returncode}"
+    assert_same(title, got, Run(int(any(counts[1:])), report, ""))
     return counts
 
 

@@ -1,4 +1,4 @@
-"""A plain model of how exports become a sheet, and ways to make exports to try it on.
+"""A plain model of how exports become a sheet.
 
 The model shares nothing with the program. It pairs addresses with slots by counting them off in
 order, and parses with regular expressions.
@@ -178,31 +178,9 @@ def lists_of(exports):
 
 
 def both_ends(gateway, circuit, index):
+    """Returns the SDH record and the SONET record that put the circuit in that slot."""
     names = f"{gateway},{circuit}".encode(errors="surrogateescape")
     return [
         b"SDH,%s,%d,%d-%d-%d" % (names, *ADDRESSES[index]),
         b"SONET,%s,%d,%d,%d" % (names, *SLOTS[index]),
     ]
-
-
-# Their order by bytes isn't their order by letters or numbers, and some aren't safe to print.
-FILES = [b"a.csv", b"B.csv", b"9", b"10", b"x\x1b\n.txt", b"z\xfcrich", "z\u00fcrich".encode()]
-
-
-def scatter(rng, lines):
-    """Deals the lines out among several exports, with every kind of line end. None is empty."""
-    names = rng.sample(FILES, rng.randint(2, len(FILES)))
-    parts = {name: [rng.choice([b"", BYTE_ORDER_MARK])] for name in names}
-    for line in rng.sample(lines, len(lines)):
-        parts[rng.choice(names)] += [line, rng.choice([b"\n", b"\r\n", b"\r"])]
-    return {name: b"".join(each[: rng.choice([-1, None])]) or b"\n" for name, each in parts.items()}
-
-
-PIECES = [b"", b",", b"-", b"+", b'"', b" ", b"\t", b"\r", b"#", b"\0", b"\xff", b"\xe2\x80"]
-PIECES += [b"9" * 20, BYTE_ORDER_MARK, *(char.encode() for char in "\x7f\x9b\u00e9\u202e\u0663")]
-
-
-def damage(rng, line):
-    at = rng.randrange(len(line) + 1)
-    piece = rng.choice([rng.choice(PIECES), b"%d" % rng.randrange(10)])
-    return line[:at] + piece + line[at + rng.choice([0, 1, 1, len(line)]):]
