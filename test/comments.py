@@ -1,23 +1,17 @@
 #!/usr/bin/env python3
 """Tries every character, and bytes that aren't UTF-8, in the comments of exports and orders."""
-import os
-import pathlib
 import random
-import subprocess
+import shutil
 
+from harness import run, write_folder
 from sheet_model import BAD_COMMENT, BYTE_ORDER_MARK, first_bad_comment
-
-folder = pathlib.Path("exports")
-folder.mkdir()
 
 
 def assign(export, orders, name=b"a.csv"):
-    file = folder / os.fsdecode(name)
-    file.write_bytes(export)
-    command = [os.environ["PROGRAM"], folder, "--assign"]
-    run = subprocess.run(command, input=orders, capture_output=True, timeout=60)
-    file.unlink()
-    return run.returncode, run.stdout.decode(), run.stderr.decode()
+    folder = write_folder("exports", {name: export})
+    got = run(folder, orders)
+    shutil.rmtree(folder)
+    return got
 
 
 RECORD, ORDER = b"SDH,GW,old,1,1-1-1", b"ORDER,new,GW,1,1"

@@ -1,15 +1,14 @@
 #!/usr/bin/env python3
 """Checks that the built program reads the folder that it's given, whatever bytes are in its path."""
-import os
 import random
-import subprocess
+
+from harness import run, write_folder
+from sheet_model import both_ends
 
 
-def run_on(folder, circuit):
-    os.makedirs(folder)
-    with open(folder + b"/all.csv", "w") as export:
-        export.write(f"SDH,GW,{circuit},1,1-1-1\nSONET,GW,{circuit},1,1,1\n")
-    return subprocess.run([os.environ["PROGRAM"], folder], capture_output=True, timeout=60)
+def run_on(name, circuit):
+    write_folder(name, {"all.csv": b"\n".join(both_ends("GW", circuit, 0))})
+    return run(name)  # The name goes as it is, since a Path would drop a last slash.
 
 
 # Stet's text stands for a byte that isn't UTF-8 with one of U+10FE80 to U+10FEFF. So these are real
@@ -22,11 +21,10 @@ names = [bytes([byte]) for byte in range(1, 256) if byte not in b"\n"] + PIECES
 names += [b"".join(rng.choices(PIECES, k=rng.randint(2, 6))) for _ in range(200)]
 
 for n, name in enumerate(names):
-    run = run_on(b"%d-%s" % (n, name), f"circuit {n}")
-    assert (run.returncode, run.stderr) == (0, b""), f"{name}: {run.stderr}"
-    assert b"  circuit %d\n" % n in run.stdout, f"{name}: {run.stdout}"
+    got = run_on(b"%d-%s" % (n, name), f"circuit {n}")
+    assert (got.code, got.err) == (0, ""), f"{name}: {got.err}"
+    assert f"  circuit {n}\n" in got.out, f"{name}: {got.out}"
 
 # The sandbox doesn't grant a path that has a line feed in it.
-run = run_on(b"a\nb", "a")
-assert (run.returncode, run.stdout) == (2, b"")
-assert run.stderr == b"slotmap: a\\x0ab: Permission denied\n", run.stderr
+got = run_on(b"a\nb", "a")
+assert got == (2, "", "slotmap: a\\x0ab: Permission denied\n"), got
