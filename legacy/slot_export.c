@@ -189,7 +189,10 @@ static int read_line(struct sx_reader *reader, struct sx_span *text)
     return 0;
 }
 
-/* Looks for each character's bytes in UTF-8, since the rest of the comment needn't be UTF-8. */
+/*
+ * Looks for each character's bytes in UTF-8, since the rest of the comment needn't be UTF-8. This
+ * has to agree with is_bad_comment in src/syntax.stet, which checks the comments in orders.
+ */
 static int is_bad_comment(struct sx_span comment)
 {
     const unsigned char *at = (const unsigned char *)comment.data, *end = at + comment.size;
@@ -300,7 +303,6 @@ const char *sx_strerror(int error)
     case SX_NOT_A_FILE: return "Not a plain file";
     case SX_CHANGED: return "Changed while it was read";
     case SX_EMPTY: return "The file is empty";
-    case SX_BAD_COMMENT: return "A comment may hide other lines";
     default: return strerror(error);
     }
 }

@@ -61,7 +61,8 @@ int sx_open(const char *folder, const char *name, struct sx_reader **reader);
  * export of zero bytes ends with SX_EMPTY, since that's what a failed drop leaves.
  *
  * It returns SX_BAD_COMMENT, and sets the line's number, for a comment that has U+2028, U+2029 or a
- * control character other than a tab. The writer may have meant that to end the line.
+ * control character other than a tab. The writer may have meant that to end the line. The caller
+ * words this error itself, and sx_strerror doesn't know it.
  */
 int sx_next(struct sx_reader *reader, struct sx_line *line);
 

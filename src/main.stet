@@ -15,6 +15,7 @@ import ./records {
 }
 import ./report
 import ./sheet { CrossConnect, Place, Sheet }
+import ./syntax
 
 // Maps the circuits in a folder of SDH and SONET slot exports, and lists those that disagree.
 data Options {
@@ -95,7 +96,7 @@ fn read_export(folder: grants.Readable, name: [u8], edit records: Records) {
   } catch e {
     message = match e {
       glue.LibraryError(error) => "{file}: {error.message}"
-      BadComment(comment) => "{file}:{comment.line}: {orders.Problem.bad_comment.message}"
+      BadComment(comment) => "{file}:{comment.line}: {syntax.bad_comment_message}"
     }
 
     fail Unreadable { message }

@@ -1,6 +1,8 @@
 // Reads the orders for new circuits. Their names, numbers and lines follow the exports' rules.
-import ./records { blanks, is_gateway_name, is_name, spare_name }
 import ./slots { Vc4 }
+import ./syntax {
+  blanks, gateway_name_of, is_bad_comment, is_gateway_name, is_name, name_of, spare_name,
+}
 
 // A gateway that an ordered circuit crosses, and the VC-4s that it may use there.
 pub data Crossing { gateway: Text, first: Vc4, last: Vc4 }
@@ -9,7 +11,7 @@ pub data Order { circuit: Text, crossings: List<Crossing> }
 
 pub table Problem  | message: Str {
   bad_fields       | "expected ORDER,circuit and then gateway,first VC-4,last VC-4 for each gateway"
-  bad_comment      | "a comment can't have U+2028, U+2029 or a control character other than a tab"
+  bad_comment      | syntax.bad_comment_message
   bad_circuit      | "the circuit must have a name in printable UTF-8"
   spare_circuit    | "a circuit can't be called SPARE, which marks an unused slot"
   bad_gateway      | "a gateway must have a name in printable ASCII"
@@ -51,23 +53,13 @@ pub spec fn are_sound(orders: [Order]) -> Bool {
 
 const line_ends = ascii_set("\r\n")
 
-// Whatever wrote such a character may have meant it to end the line.
-fn is_bad_comment(line: [u8]) -> Bool {
-  line.starts_with("#") and line.utf8_lossy().chars.any(char => match Int(char) {
-    0..=0x08 | 0x0a..=0x1f | 0x7f..=0x9f | 0x2028 | 0x2029 => true
-    else => false
-  })
-}
-
 fn vc4_of(field: [u8]) -> Vc4? { Vc4.of(try field.parse_digits(10)) }
 
 fn crossing_of(fields: [[u8]]) -> Crossing {
   claim if succeeds { is_sound_crossing(result) }
 
   [name, from, to] = fields else fail Problem.bad_fields
-  gateway = records.name_of(name) else fail Problem.bad_gateway
-  if not name.is_ascii() { fail Problem.bad_gateway }
-
+  gateway = gateway_name_of(name) else fail Problem.bad_gateway
   first = vc4_of(from) else fail Problem.bad_vc4
   last = vc4_of(to) else fail Problem.bad_vc4
   if first > last { fail Problem.backwards }
@@ -79,7 +71,7 @@ fn order_of(line: [u8]) -> Order {
 
   fields = line.split(',').map(field => field.trim_chars(blanks))
   if fields.size < 5 or fields.size % 3 != 2 or fields[0] != "ORDER" { fail Problem.bad_fields }
-  circuit = records.name_of(fields[1]) else fail Problem.bad_circuit
+  circuit = name_of(fields[1]) else fail Problem.bad_circuit
 
   // Its records would be spare, so saving its plan would neither place it nor reserve its slots.
   if circuit == spare_name { fail Problem.spare_circuit }

@@ -2,12 +2,7 @@
 // rejection, or as both if all that's wrong is its circuit's name. A spare record is neither.
 import ./exports { Content, Fault, Line, Numbers }
 import ./slots { Address, K, L, M, Slot, Sts1, Vc4, Vt2, VtGroup }
-
-// An element manager gives this as the circuit of a slot that's unused.
-pub const spare_name = "SPARE"
-
-// These are ignored around a field.
-pub const blanks = ascii_set(" \t")
+import ./syntax { blanks, gateway_name_of, is_gateway_name, is_name, name_of, spare_name }
 
 // A circuit is matched by name at each gateway that it crosses.
 pub data Circuit { gateway: Text, name: Text }
@@ -49,27 +44,6 @@ spec fn numbers_of(position: Position) -> Numbers {
     :sdh(address) => :sdh(address.vc4, address.k, address.l, address.m)
     :sonet(slot) => :sonet(slot.sts1, slot.group, slot.vt2)
   }
-}
-
-// Lists the characters itself, so that it shares no test with `name_of`.
-spec fn is_printable(char: Char) -> Bool {
-  match Int(char) {
-    0..=0x1f | 0x7f..=0x9f => false  // control characters
-    0x2028 | 0x2029 => false  // line and paragraph separators
-    0x61c | 0x200e | 0x200f | 0x202a..=0x202e | 0x2066..=0x2069 => false  // direction marks
-    0x10fe80..=0x10feff => false  // Stet's stand-ins for bytes that aren't UTF-8
-    else => true
-  }
-}
-
-pub spec fn is_name(bytes: [u8]) -> Bool {
-  bytes.size > 0
-    and bytes.utf8() is some(text)
-    and every char in text.chars.remaining() { is_printable(char) }
-}
-
-pub spec fn is_gateway_name(bytes: [u8]) -> Bool {
-  is_name(bytes) and every byte in bytes { 0x20 <= byte <= 0x7e }
 }
 
 // Nothing is wrong with the line, except perhaps its circuit's name.
@@ -175,17 +149,8 @@ fn position_of(numbers: Numbers) -> Position {
   }
 }
 
-// Names go on the sheet as they are, so they have to be safe to print.
-pub fn name_of(bytes: [u8]) -> Text? {
-  claim (result is not none) == is_name(bytes)
-  claim if result is some(name) { name.bytes == bytes }
-
-  name = try bytes.utf8()
-  if name.is_empty() or name.chars.any(char => char.is_unsafe_to_print()) { return none }
-  name
-}
-
-// Returns what stands where a record has its gateway, whatever else is wrong with the line.
+// Returns what stands where a record has its gateway, whatever else is wrong with the line. It has
+// to split the text again, since the C module gives no fields for a line that it couldn't parse.
 fn second_field(text: [u8]) -> [u8]? {
   (field, _) = (try text.cut(',').1).cut(',')
   field.trim_chars(blanks)
@@ -196,12 +161,10 @@ fn holder_of(content: Content, source: Source) -> Holder {
     :fault(fault) => fail Reason.unreadable(fault)
     :record(record) => {
       position = position_of(record.numbers)
-      gateway = name_of(record.gateway) else fail Reason.bad_name
       name = name_of(record.circuit)
-
-      // Outside ASCII, two names can look the same, and one gateway would pass for two.
-      if not record.gateway.all(byte => byte is ' '..='~') {
-        fail if name is none { Reason.bad_name } else { Reason.gateway_not_ascii }
+      gateway = gateway_name_of(record.gateway) else {
+        are_printable = name is not none and name_of(record.gateway) is not none
+        fail if are_printable { Reason.gateway_not_ascii } else { Reason.bad_name }
       }
 
       Holder { gateway, name, position, source }
