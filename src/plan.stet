@@ -52,8 +52,7 @@ spec fn applies(
   gateway = crossing.gateway
   holders = records.holders
   match refusal {
-    :unknown_gateway => not records.spare_gateways.has(gateway)
-      and every holder in holders { holder.gateway != gateway or holder.name is none }
+    :unknown_gateway => not records.knows(gateway)
     :in_doubt => records.doubtful_gateways.has(gateway)
     :different_slots => any a in holders {
       any b in holders {
@@ -211,16 +210,13 @@ fn Taken.first_free(self, crossing: Crossing) -> Place? {
 
 type Planner {
   records: read Records,
-  circuit_gateways: Set<Text>,
+  known_gateways: Set<Text>,
   by_circuit: Map<Circuit?, List<Holder>>,
   by_place: Map<Place, List<Holder>>,
   taken: Taken,
   answers: List<Answer>,
 }
-  claim every gateway: Text {
-    @circuit_gateways.has(gateway)
-      == any holder in @records.holders { holder.gateway == gateway and holder.name is not none }
-  }
+  claim every gateway: Text { @known_gateways.has(gateway) == @records.knows(gateway) }
   claim every holder in @records.holders {
     @by_circuit.get(holder.circuit()) is some(ends) and ends.has(holder)
   }
@@ -244,19 +240,9 @@ fn Planner.new(records: Records) -> Planner {
   claim identical(result.records, records) and result.answers.is_empty()
 
   holders = records.holders
-  var circuit_gateways = Set<Text>()
-  for at, holder in holders {
-    invariant every gateway: Text {
-      circuit_gateways.has(gateway)
-        == any done in holders[..at] { done.gateway == gateway and done.name is not none }
-    }
-
-    if holder.name is not none { circuit_gateways.add(holder.gateway) }
-  }
-
   Planner {
     records,
-    circuit_gateways,
+    known_gateways: records.known_gateways(),
     by_circuit: holders.group_by(holder => holder.circuit()),
     by_place: holders.group_by(holder => place_of(holder)),
     taken: Taken.of(holders),
@@ -272,10 +258,7 @@ fn Planner.assignment_at(self, name: Str, crossing: Crossing) -> Assignment {
   claim if fails Refusal(refusal) { is_first_reason(refusal, name, crossing, @records, @answers) }
 
   gateway = crossing.gateway
-  if not (@circuit_gateways.has(gateway) or @records.spare_gateways.has(gateway)) {
-    fail Refusal.unknown_gateway
-  }
-
+  if not @known_gateways.has(gateway) { fail Refusal.unknown_gateway }
   if @records.doubtful_gateways.has(gateway) { fail Refusal.in_doubt }
 
   ends = @by_circuit.get(Circuit { gateway, name }) else {

@@ -230,3 +230,27 @@ pub fn Records.add(edit self, file: Str, line: Line) {
   if holder.name is none { @reject(:bad_name, line, source) }
   @holders.push(holder)
 }
+
+// An accepted record names the gateway, if only a spare one.
+pub spec fn Records.knows(self, gateway: Text) -> Bool {
+  @spare_gateways.has(gateway)
+    or any holder in @holders { holder.gateway == gateway and holder.name is not none }
+}
+
+// `add` doesn't keep this set, since that would slow the sheet, which has no use for it.
+pub fn Records.known_gateways(self) -> Set<Text> {
+  claim every gateway: Text { result.has(gateway) == @knows(gateway) }
+
+  var known = @spare_gateways
+  for at, holder in @holders {
+    invariant every gateway: Text {
+      known.has(gateway)
+        == (@spare_gateways.has(gateway)
+          or any done in @holders[..at] { done.gateway == gateway and done.name is not none })
+    }
+
+    if holder.name is not none { known.add(holder.gateway) }
+  }
+
+  known
+}

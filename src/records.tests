@@ -109,6 +109,12 @@ test "a spare record holds no slot and isn't listed, but its gateway is kept" {
   expect records.spare_gateways.keys() == ["GW"]
 }
 
+test "a gateway is known from an accepted record, spare or not, and from no other" {
+  numbers = Numbers.sdh(1, 1, 1, 1)
+  expect records_of(record(numbers, circuit: each("a", "SPARE"))).known_gateways().keys() == ["GW"]
+  expect records_of(record(numbers, circuit: "")).known_gateways().is_empty()
+}
+
 test "a name that's only like SPARE is a circuit's" {
   name = each("Spare", "spare", "SPARE 1", "SPAR", `"SPARE"`, "SPARE\u{a0}")
   records = records_of(record(:sdh(1, 1, 1, 1), "SPARE", name))
