@@ -1,11 +1,13 @@
 // Reads the orders for new circuits. Their names, numbers and lines follow the exports' rules.
-import ./slots { Vc4 }
+import ./slots { Slot, Vc4 }
 import ./syntax {
   blanks, gateway_name_of, is_bad_comment, is_gateway_name, is_name, name_of, spare_name,
 }
 
 // A gateway that an ordered circuit crosses, and the VC-4s that it may use there.
 pub data Crossing { gateway: Text, first: Vc4, last: Vc4 }
+
+pub spec fn Crossing.allows(self, slot: Slot) -> Bool { @first <= slot.address().vc4 <= @last }
 
 pub data Order { circuit: Text, crossings: List<Crossing> }
 

@@ -1,13 +1,14 @@
 // Takes the orders in turn, and chooses a slot for each at every gateway that it crosses.
 part plan_added
 
-import ./gateway { Gateway, comes_before }
+import ./gateway { comes_before }
 import ./orders { Crossing, Order, are_sound }
 import ./records { Circuit, Holder, Records, Source }
 import ./sheet {
   CrossConnect, Place, Sheet, agrees, has_rival, is_alone, is_at, is_clash, place_of, slot_of,
 }
 import ./slots { Slot }
+import ./taken { Taken }
 
 // An ordered circuit's slot at one gateway, and where each network already has it, if it does.
 pub data Assignment { place: Place, sdh_source: Source?, sonet_source: Source? }
@@ -26,10 +27,6 @@ pub data Answer { circuit: Text, verdict: Verdict }
 // The holder is an accepted record of this circuit at this gateway.
 spec fn is_end(holder: Holder, name: Str, gateway: Str) -> Bool {
   holder.gateway == gateway and holder.name is some(own) and own == name
-}
-
-spec fn is_in_range(slot: Slot, crossing: Crossing) -> Bool {
-  crossing.first <= slot.address().vc4 <= crossing.last
 }
 
 // Only a filled order gets a slot.
@@ -61,11 +58,11 @@ spec fn applies(
     }
     :shared_slot => any end in holders { is_end(end, name, gateway) and has_rival(end, holders) }
     :outside_range => any end in holders {
-      is_end(end, name, gateway) and not is_in_range(slot_of(end), crossing)
+      is_end(end, name, gateway) and not crossing.allows(slot_of(end))
     }
     :no_free_slot => (every holder in holders { not is_end(holder, name, gateway) })
       and every place: Place {
-        if place.gateway == gateway and is_in_range(place.slot, crossing) {
+        if place.gateway == gateway and crossing.allows(place.slot) {
           not is_free(place, holders, earlier)
         }
       }
@@ -96,7 +93,7 @@ spec fn is_first_free(
 ) -> Bool {
   is_free(place, holders, earlier) and every other: Place {
     if other.gateway == place.gateway
-        and is_in_range(other.slot, crossing)
+        and crossing.allows(other.slot)
         and is_free(other, holders, earlier) {
       not comes_before(other.slot.address(), place.slot.address())
     }
@@ -122,7 +119,7 @@ spec fn is_assignment_for(
   place = assignment.place
   holders = records.holders
   place.gateway == crossing.gateway
-    and is_in_range(place.slot, crossing)
+    and crossing.allows(place.slot)
     and has_no_reason(name, crossing, records, earlier)
     and cites_first_ends(assignment, name, holders)
     and if (any end in holders { is_end(end, name, place.gateway) }) {
@@ -163,74 +160,25 @@ spec fn is_clear_for(name: Str, place: Place, records: Records) -> Bool {
   }
 }
 
-// The places that a record holds, or that an order has got.
-type Taken { gateways: Map<Text, Gateway> }
-
-spec fn Taken.has(self, place: Place) -> Bool {
-  @gateways.get(place.gateway) is some(gateway) and gateway.is_taken(place.slot.address())
-}
-
-fn Taken.add(edit self, place: Place) {
-  claim every other: Place { @has(other) == (other == place or (old self).has(other)) }
-
-  @gateways.get_or_insert(place.gateway, Gateway.new()).occupy(place.slot.address())
-}
-
-fn Taken.of(holders: [Holder]) -> Taken {
-  claim every place: Place {
-    result.has(place) == any holder in holders { is_at(holder, place) }
-  }
-
-  var taken = Taken { gateways: Map() }
-  for holder in holders { taken.add(place_of(holder)) }
-
-  taken
-}
-
-fn Taken.first_free(self, crossing: Crossing) -> Place? {
-  claim if result is some(found) {
-    found.gateway == crossing.gateway and is_in_range(found.slot, crossing) and not @has(found)
-  }
-
-  claim every other: Place {
-    if other.gateway == crossing.gateway and is_in_range(other.slot, crossing) and not @has(other) {
-      result is some(found) and not comes_before(other.slot.address(), found.slot.address())
-    }
-  }
-
-  // Nothing is taken yet at a gateway that has only spare records.
-  gateway = @gateways.get(crossing.gateway) else Gateway.new()
-  prove every other: Place {
-    if other.gateway == crossing.gateway { @has(other) == gateway.is_taken(other.slot.address()) }
-  }
-
-  address = try gateway.first_free(crossing.first, crossing.last)
-  Place { gateway: crossing.gateway, slot: address.slot() }
-}
-
+// Answers the orders one at a time. It has the records and the answers so far, and the other fields
+// are indexes of those two, so that no order has to search them. The claims say what's in each.
 type Planner {
   records: read Records,
+  answers: List<Answer>,
   known_gateways: Set<Text>,
   by_circuit: Map<Circuit?, List<Holder>>,
   by_place: Map<Place, List<Holder>>,
   taken: Taken,
-  answers: List<Answer>,
 }
   claim every gateway: Text { @known_gateways.has(gateway) == @records.knows(gateway) }
   claim every holder in @records.holders {
-    @by_circuit.get(holder.circuit()) is some(ends) and ends.has(holder)
+    @by_circuit.has(holder.circuit()) and @by_place.has(place_of(holder))
   }
   claim every circuit, ends in @by_circuit {
-    ends.size > 0 and every end in ends { @records.holders.has(end) and end.circuit() == circuit }
-  }
-  claim every circuit, ends in @by_circuit {
-    ends == @records.holders.filter(holder => holder.circuit() == circuit)
-  }
-  claim every holder in @records.holders {
-    @by_place.get(place_of(holder)) is some(rivals) and rivals.has(holder)
+    ends.size > 0 and ends == @records.holders.filter(holder => holder.circuit() == circuit)
   }
   claim every place, rivals in @by_place {
-    every rival in rivals { @records.holders.has(rival) and place_of(rival) == place }
+    rivals == @records.holders.filter(holder => place_of(holder) == place)
   }
   claim every place: Place {
     @taken.has(place) != is_free(place, @records.holders, @answers)
@@ -242,11 +190,11 @@ fn Planner.new(records: Records) -> Planner {
   holders = records.holders
   Planner {
     records,
+    answers: [],
     known_gateways: records.known_gateways(),
     by_circuit: holders.group_by(holder => holder.circuit()),
     by_place: holders.group_by(holder => place_of(holder)),
     taken: Taken.of(holders),
-    answers: [],
   }
 }
 
@@ -296,18 +244,13 @@ fn Planner.answer_to(self, order: Order) -> Answer {
   Answer { circuit: order.circuit, verdict: :filled(assignments) }
 }
 
-fn Taken.add_all(edit self, assignments: [Assignment]) {
-  claim every place: Place {
-    @has(place) == ((old self).has(place) or any each in assignments { each.place == place })
-  }
-
-  for assignment in assignments { @add(assignment.place) }
-}
-
 fn Planner.add(edit self, take answer: Answer) {
   claim @answers == old @answers + [answer] and identical(@records, old @records)
 
-  if answer.verdict is :filled(assignments) { @taken.add_all(assignments) }
+  if answer.verdict is :filled(assignments) {
+    for assignment in assignments { @taken.add(assignment.place) }
+  }
+
   @answers.push(answer)
 }
 
