@@ -5,7 +5,8 @@ import ./gateway { comes_before }
 import ./orders { Crossing, Order, are_sound }
 import ./records { Circuit, Holder, Records, Source }
 import ./sheet {
-  CrossConnect, Place, Sheet, agrees, has_rival, is_alone, is_at, is_clash, place_of, slot_of,
+  CrossConnect, Place, Sheet, agrees, has_rival, is_alone, is_at, is_clash, is_sound, place_of,
+  slot_of,
 }
 import ./slots { Slot }
 import ./taken { Taken }

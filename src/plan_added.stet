@@ -121,11 +121,8 @@ proof fn a_plan_is_one_to_one(answers: [Answer], orders: [Order], records: Recor
   }
 }
 
-// Both networks have the circuit in that place alone, and nothing else holds it.
 spec fn is_built(assignment: Assignment, name: Str, holders: [Holder]) -> Bool {
-  circuit = Circuit { gateway: assignment.place.gateway, name }
-  agrees(holders, circuit, assignment.place.slot)
-    and is_alone(holders, circuit, assignment.place.slot)
+  is_sound(holders, Circuit { gateway: assignment.place.gateway, name }, assignment.place.slot)
 }
 
 spec fn all_built(answers: [Answer], holders: [Holder]) -> Bool {
@@ -140,9 +137,7 @@ proof fn keeping_a_plan_builds_it(kept: [Holder], holders: [Holder], answers: [A
 }
 
 spec fn is_placed(holder: Holder, holders: [Holder]) -> Bool {
-  holder.circuit() is some(circuit)
-    and agrees(holders, circuit, slot_of(holder))
-    and is_alone(holders, circuit, slot_of(holder))
+  holder.circuit() is some(circuit) and is_sound(holders, circuit, slot_of(holder))
 }
 
 // No record is lost, and every new one belongs on the sheet.
@@ -224,8 +219,7 @@ pub proof fn no_row_is_moved_or_lost(
     Sheet.of(merged).cross_connects.has(row)
   } by {
     a_plan_is_built(merged, records, orders, answers)
-    prove agrees(records.holders, row.circuit, row.slot)
-      and is_alone(records.holders, row.circuit, row.slot)
+    prove is_sound(records.holders, row.circuit, row.slot)
     prove agrees(merged, row.circuit, row.slot)
     prove is_alone(merged, row.circuit, row.slot)
   }

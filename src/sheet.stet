@@ -52,11 +52,14 @@ pub spec fn is_alone(holders: [Holder], circuit: Circuit, slot: Slot) -> Bool {
   }
 }
 
+// The circuit belongs on the sheet, in this slot.
+pub spec fn is_sound(holders: [Holder], circuit: Circuit, slot: Slot) -> Bool {
+  agrees(holders, circuit, slot) and is_alone(holders, circuit, slot)
+}
+
 pub spec fn is_all_sound(holders: [Holder]) -> Bool {
   every holder in holders {
-    if holder.circuit() is some(circuit) {
-      agrees(holders, circuit, slot_of(holder)) and is_alone(holders, circuit, slot_of(holder))
-    }
+    if holder.circuit() is some(circuit) { is_sound(holders, circuit, slot_of(holder)) }
   }
 }
 
@@ -66,16 +69,12 @@ pub spec fn is_at(holder: Holder, place: Place) -> Bool {
 
 // A circuit is placed only where both its ends are, and never on top of another circuit.
 spec fn places_only_sound_circuits(rows: [CrossConnect], holders: [Holder]) -> Bool {
-  every row in rows {
-    agrees(holders, row.circuit, row.slot) and is_alone(holders, row.circuit, row.slot)
-  }
+  every row in rows { is_sound(holders, row.circuit, row.slot) }
 }
 
 spec fn places_every_sound_circuit(rows: [CrossConnect], holders: [Holder]) -> Bool {
   every holder in holders {
-    if holder.circuit() is some(circuit)
-        and agrees(holders, circuit, slot_of(holder))
-        and is_alone(holders, circuit, slot_of(holder)) {
+    if holder.circuit() is some(circuit) and is_sound(holders, circuit, slot_of(holder)) {
       rows.has(CrossConnect { circuit, slot: slot_of(holder) })
     }
   }
@@ -251,8 +250,7 @@ fn cross_connects_in(holders: [Holder]) -> List<CrossConnect> {
     invariant every holder in holders {
       if holder.circuit() is some(done)
           and not _rest.has(done)
-          and agrees(holders, done, slot_of(holder))
-          and is_alone(holders, done, slot_of(holder)) {
+          and is_sound(holders, done, slot_of(holder)) {
         rows.has(CrossConnect { circuit: done, slot: slot_of(holder) })
       }
     }
@@ -263,6 +261,9 @@ fn cross_connects_in(holders: [Holder]) -> List<CrossConnect> {
       prove agrees(holders, circuit, slot_of(own[0]))
       prove is_alone(holders, circuit, slot_of(own[0]))
       rows.push(CrossConnect { circuit, slot: slot_of(own[0]) })
+    } else {
+      // So does this one.
+      prove every slot: Slot { not is_sound(holders, circuit, slot) }
     }
   }
 
@@ -333,7 +334,7 @@ pub proof fn moving_records_changes_no_row(holders: [Holder], moved: [Holder]) {
   claim every row in Sheet.of(holders).cross_connects {
     Sheet.of(moved).cross_connects.has(row)
   } by {
-    prove agrees(holders, row.circuit, row.slot) and is_alone(holders, row.circuit, row.slot)
+    prove is_sound(holders, row.circuit, row.slot)
     prove agrees(moved, row.circuit, row.slot)
     prove is_alone(moved, row.circuit, row.slot)
   }
