@@ -1,5 +1,5 @@
 // Takes the orders in turn, and chooses a slot for each at every gateway that it crosses.
-part plan_added
+part plan_saved
 
 import ./gateway { comes_before }
 import ./orders { Crossing, Order, are_sound }
@@ -24,6 +24,10 @@ pub type Refusal =
 
 pub type Verdict = filled(List<Assignment>) | refused(gateway: Text, refusal: Refusal)
 pub data Answer { circuit: Text, verdict: Verdict }
+
+pub spec fn assignments_of(answer: Answer) -> [Assignment] {
+  if answer.verdict is :filled(assignments) { assignments } else { [] }
+}
 
 // The holder is an accepted record of this circuit at this gateway.
 spec fn is_end(holder: Holder, name: Str, gateway: Str) -> Bool {
@@ -154,10 +158,42 @@ pub spec fn is_plan_for(answers: [Answer], orders: [Order], records: Records) ->
   }
 }
 
-// The slot's only holders are the circuit's own ends, and no rejected line may be one.
-spec fn is_clear_for(name: Str, place: Place, records: Records) -> Bool {
-  not records.doubtful_gateways.has(place.gateway) and every holder in records.holders {
-    if is_at(holder, place) { is_end(holder, name, place.gateway) }
+// The circuit's records at that gateway are all in the place, and no other record is.
+spec fn fits(assignment: Assignment, name: Str, holders: [Holder]) -> Bool {
+  every holder in holders {
+    is_end(holder, name, assignment.place.gateway) == is_at(holder, assignment.place)
+  }
+}
+
+spec fn all_fit(answers: [Answer], holders: [Holder]) -> Bool {
+  every answer in answers {
+    every each in assignments_of(answer) { fits(each, answer.circuit, holders) }
+  }
+}
+
+proof fn an_assignment_fits(
+  assignment: Assignment,
+  name: Str,
+  crossing: Crossing,
+  records: Records,
+  earlier: [Answer],
+) {
+  require is_assignment_for(assignment, name, crossing, records, earlier)
+  claim fits(assignment, name, records.holders)
+
+  // A new slot was free, and a kept one would have been refused if another record held it.
+  prove not applies(:shared_slot, name, crossing, records, earlier)
+}
+
+proof fn a_plan_fits(answers: [Answer], orders: [Order], records: Records) {
+  require is_plan_for(answers, orders, records)
+  claim all_fit(answers, records.holders)
+
+  prove every turn, answer in answers {
+    every at, each in assignments_of(answer) { fits(each, answer.circuit, records.holders) }
+  } by {
+    prove is_answer_to(answer, orders[turn], records, answers[..turn])
+    an_assignment_fits(each, answer.circuit, orders[turn].crossings[at], records, answers[..turn])
   }
 }
 
@@ -257,8 +293,11 @@ fn Planner.add(edit self, take answer: Answer) {
 
 pub fn answers_to(orders: [Order], records: Records) -> List<Answer> {
   claim is_plan_for(result, orders, records)
+
+  // Whatever the rules say, no order gets a slot that another record holds, or that one may hold.
+  claim all_fit(result, records.holders)
   claim every answer in result {
-    every each in assignments_of(answer) { is_clear_for(answer.circuit, each.place, records) }
+    every each in assignments_of(answer) { not records.doubtful_gateways.has(each.place.gateway) }
   }
 
   var planner = Planner.new(records)

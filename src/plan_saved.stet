@@ -1,9 +1,6 @@
-// Proves what happens to the sheet when a plan's records are added to the exports.
+// Proves what a plan does to the sheet once it's saved as an export, both while the exports that it
+// was made from are there, and after any of them are removed. The planner needs nothing from here.
 part of plan
-
-pub spec fn assignments_of(answer: Answer) -> [Assignment] {
-  if answer.verdict is :filled(assignments) { assignments } else { [] }
-}
 
 // The holder is a record that the plan has for this assignment, in any file and on any line.
 spec fn is_record_of(holder: Holder, name: Str, assignment: Assignment) -> Bool {
@@ -36,29 +33,18 @@ spec fn keeps_plan(kept: [Holder], holders: [Holder], answers: [Answer]) -> Bool
     }
 }
 
-spec fn is_merger(merged: [Holder], holders: [Holder], answers: [Answer]) -> Bool {
-  keeps_plan(merged, holders, answers) and every holder in holders { merged.has(holder) }
-}
-
-// Most of the public proofs below start from this. print_plan, in main.stet, shows that the first
-// two parts are true of any plan that it prints.
-spec fn adds_plan(merged: [Holder], records: Records, orders: [Order], answers: [Answer]) -> Bool {
+// Every public proof below starts from this. print_plan, in main.stet, shows that the first two
+// parts are true of any plan that it prints.
+spec fn saves_plan(kept: [Holder], records: Records, orders: [Order], answers: [Answer]) -> Bool {
   are_sound(orders)
     and is_plan_for(answers, orders, records)
-    and is_merger(merged, records.holders, answers)
+    and keeps_plan(kept, records.holders, answers)
 }
 
-// The circuit's old records at that gateway are all in the place, and no other record is.
-spec fn fits(assignment: Assignment, name: Str, holders: [Holder]) -> Bool {
-  every holder in holders {
-    is_end(holder, name, assignment.place.gateway) == is_at(holder, assignment.place)
-  }
-}
-
-spec fn all_fit(answers: [Answer], holders: [Holder]) -> Bool {
-  every answer in answers {
-    every each in assignments_of(answer) { fits(each, answer.circuit, holders) }
-  }
+// The plan is saved, and no old record is removed.
+spec fn adds_plan(merged: [Holder], records: Records, orders: [Order], answers: [Answer]) -> Bool {
+  saves_plan(merged, records, orders, answers)
+    and every holder in records.holders { merged.has(holder) }
 }
 
 // No place goes to two circuits, and no circuit gets two places at a gateway.
@@ -73,32 +59,6 @@ spec fn is_one_to_one(answers: [Answer]) -> Bool {
         }
       }
     }
-  }
-}
-
-proof fn an_assignment_fits(
-  assignment: Assignment,
-  name: Str,
-  crossing: Crossing,
-  records: Records,
-  earlier: [Answer],
-) {
-  require is_assignment_for(assignment, name, crossing, records, earlier)
-  claim fits(assignment, name, records.holders)
-
-  // A new slot was free, and a kept one would have been refused if another record held it.
-  prove not applies(:shared_slot, name, crossing, records, earlier)
-}
-
-proof fn a_plan_fits(answers: [Answer], orders: [Order], records: Records) {
-  require is_plan_for(answers, orders, records)
-  claim all_fit(answers, records.holders)
-
-  prove every turn, answer in answers {
-    every at, each in assignments_of(answer) { fits(each, answer.circuit, records.holders) }
-  } by {
-    prove is_answer_to(answer, orders[turn], records, answers[..turn])
-    an_assignment_fits(each, answer.circuit, orders[turn].crossings[at], records, answers[..turn])
   }
 }
 
@@ -140,19 +100,38 @@ spec fn is_placed(holder: Holder, holders: [Holder]) -> Bool {
   holder.circuit() is some(circuit) and is_sound(holders, circuit, slot_of(holder))
 }
 
-// No record is lost, and every new one belongs on the sheet.
-spec fn adds_only_placed(merged: [Holder], holders: [Holder]) -> Bool {
-  (every holder in holders { merged.has(holder) })
-    and every holder in merged { holders.has(holder) or is_placed(holder, merged) }
+// Every new record belongs on the sheet.
+spec fn adds_only_placed(kept: [Holder], holders: [Holder]) -> Bool {
+  every holder in kept { holders.has(holder) or is_placed(holder, kept) }
 }
 
-proof fn a_plan_is_built(merged: [Holder], records: Records, orders: [Order], answers: [Answer]) {
-  require adds_plan(merged, records, orders, answers)
-  claim all_built(answers, merged) and adds_only_placed(merged, records.holders)
+proof fn a_plan_is_built(kept: [Holder], records: Records, orders: [Order], answers: [Answer]) {
+  require saves_plan(kept, records, orders, answers)
+  claim all_built(answers, kept) and adds_only_placed(kept, records.holders)
 
   a_plan_fits(answers, orders, records)
   a_plan_is_one_to_one(answers, orders, records)
-  keeping_a_plan_builds_it(merged, records.holders, answers)
+  keeping_a_plan_builds_it(kept, records.holders, answers)
+}
+
+// Whichever other exports are removed, each filled order's circuit is placed where the plan said.
+pub proof fn a_plan_holds_its_own_slots(
+  kept: [Holder],
+  records: Records,
+  orders: [Order],
+  answers: [Answer],
+) {
+  require saves_plan(kept, records, orders, answers)
+  claim every answer in answers {
+    every each in assignments_of(answer) {
+      Sheet.of(kept).cross_connects.has(CrossConnect {
+        circuit: Circuit { gateway: each.place.gateway, name: answer.circuit },
+        slot: each.place.slot,
+      })
+    }
+  }
+
+  a_plan_is_built(kept, records, orders, answers)
 }
 
 pub proof fn filled_orders_are_on_the_sheet(
@@ -174,38 +153,7 @@ pub proof fn filled_orders_are_on_the_sheet(
     }
   }
 
-  a_plan_is_built(merged, records, orders, answers)
-  prove every answer in answers {
-    every each in assignments_of(answer) {
-      Sheet.of(merged).cross_connects.has(CrossConnect {
-        circuit: Circuit { gateway: each.place.gateway, name: answer.circuit },
-        slot: each.place.slot,
-      })
-    }
-  }
-}
-
-// Whichever other exports are removed, each filled order's circuit is placed where the plan said.
-pub proof fn a_plan_holds_its_own_slots(
-  kept: [Holder],
-  records: Records,
-  orders: [Order],
-  answers: [Answer],
-) {
-  require are_sound(orders), is_plan_for(answers, orders, records)
-  require keeps_plan(kept, records.holders, answers)
-  claim every answer in answers {
-    every each in assignments_of(answer) {
-      Sheet.of(kept).cross_connects.has(CrossConnect {
-        circuit: Circuit { gateway: each.place.gateway, name: answer.circuit },
-        slot: each.place.slot,
-      })
-    }
-  }
-
-  a_plan_fits(answers, orders, records)
-  a_plan_is_one_to_one(answers, orders, records)
-  keeping_a_plan_builds_it(kept, records.holders, answers)
+  a_plan_holds_its_own_slots(merged, records, orders, answers)
 }
 
 pub proof fn no_row_is_moved_or_lost(
