@@ -8,11 +8,12 @@ import io
 import system
 import ./exports { Exports, Record }
 import ./folder { Contents, is_in_doubt, read_exports }
-import ./orders
+import ./jobs { Output, make_plan, make_sheet }
 import ./plan
 import ./records { Circuit, Records }
 import ./report
-import ./sheet { CrossConnect, Place, Sheet }
+import ./sheet { CrossConnect, Place, is_alone }
+import ./syntax { is_gateway_name }
 
 // Maps the circuits in a folder of SDH and SONET slot exports, and lists those that disagree.
 data Options {
@@ -22,11 +23,11 @@ data Options {
 
 Options is cli.Cli { folder as "FOLDER" }
 
-table Outcome | exit_code: u8 {
-  all_placed  | 0
-  some_listed | 1
-  unreadable  | 2
-  output_lost | 3
+table Outcome     | exit_code: u8 {
+  clean           | 0
+  needs_attention | 1
+  bad_input       | 2
+  output_lost     | 3
 }
 
 fn stop(outcome: Outcome, message: Str) -> u8 {
@@ -39,56 +40,6 @@ fn warn_of_skipped(folder: Str, subfolders: [Text]) {
     path = "{folder}: {name}"
     Log.line("slotmap: {system.unquoted_line(path)}: skipped, since subfolders aren't read")
   }
-}
-
-fn print_plan(records: Records, folder: Str, subfolders: [Text]) -> u8 {
-  // The only plan that's printed is the one for these records and all of the orders.
-  claim io.write_stdout.calls.size <= 1
-  claim before io.write_stdout(printed) {
-    any io.read_stdin(_) returned given {
-      any orders.parse(parsed) returned read {
-        answers = plan.answers_to(read, records)
-        parsed == given
-          and orders.are_sound(read)
-          and plan.is_plan_for(answers, read, records)
-          and printed == report.plan_of(answers, records.rejections).bytes
-      }
-    }
-  }
-
-  claim if io.read_stdin failed _ or orders.parse failed _ {
-    result == 2 and io.write_stdout never called
-  } else {
-    io.write_stdout called
-  }
-
-  claim if io.write_stdout failed _ { result == 3 }
-  claim if io.write_stdout returned _ {
-    every orders.parse(_) returned read {
-      is_refused = any answer in plan.answers_to(read, records) { answer.verdict is :refused(_, _) }
-
-      result == if is_refused or records.rejections.size > 0 { 1 } else { 0 }
-    }
-  }
-
-  input = io.read_stdin() catch e { return stop(:unreadable, "the orders can't be read: {e}") }
-  ordered = orders.parse(input) catch e {
-    return stop(:unreadable, "line {e.number} of the orders: {e.problem.message}")
-  }
-
-  answers = plan.answers_to(ordered, records)
-  warn_of_skipped(folder, subfolders)
-  io.write_stdout(report.plan_of(answers, records.rejections)) catch e {
-    return stop(:output_lost, "the plan is incomplete: {e}")
-  }
-
-  is_clean = answers.all(answer => answer.verdict is :filled(_)) and records.rejections.is_empty()
-  if is_clean { Outcome.all_placed.exit_code } else { Outcome.some_listed.exit_code }
-}
-
-// No record was rejected, and every circuit is on the sheet.
-spec fn is_all_placed(read: Records) -> Bool {
-  read.rejections.is_empty() and sheet.is_all_sound(read.holders)
 }
 
 // The record, as it was written, has this row's gateway and either network's numbers for its slot.
@@ -119,21 +70,41 @@ spec fn wants_plan() -> Bool {
   any cli.read<Options> returned options { options.assign }
 }
 
+spec fn are_all_exports(records: Records) -> Bool {
+  any read_exports(_) returned read { records == read.records }
+}
+
+spec fn exit_code_for(output: Output) -> Int {
+  if output.is_clean { 0 } else { 1 }
+}
+
+// jobs.stet says what's promised of each job's output.
 fn main() -> u8 {
-  // The only sheet that's printed is the one for all of the exports.
+  // The job that's done is the one that was asked for, and it's given all of the exports.
+  claim cli.read failed _ or read_exports called
+  claim before make_sheet(given) { not wants_plan() and are_all_exports(given) }
+  claim before make_plan(given) { wants_plan() and are_all_exports(given) }
+
+  // The job's output is printed unless the input is bad, and it's all that's printed.
+  claim io.write_stdout called == (read_exports returned _ and make_plan never failed)
   claim never uses Stdout except [io.write_stdout, cli.read, cli.report]
   claim io.write_stdout.calls.size <= 1
   claim before io.write_stdout(printed) {
-    wants_plan() or any read_exports(_) returned read {
-      printed == report.text_of(Sheet.of(read.records.holders), read.records.rejections).bytes
-    }
+    (any make_sheet(_) returned output { printed == output.text.bytes })
+      or any make_plan(_) returned output { printed == output.text.bytes }
   }
 
-  // An engineer is never sent to a slot that may carry another circuit.
-  claim before io.write_stdout(_) {
-    wants_plan() or every read_exports(_) returned read {
-      every row in Sheet.of(read.records.holders).cross_connects { is_uncontested(row) }
-    }
+  // These are README.md's exit codes, written out so that a slip in Outcome would show.
+  claim if read_exports failed _ or make_plan failed _ { result == 2 }
+  claim if io.write_stdout failed _ { result == 3 }
+  claim if io.write_stdout returned _ {
+    (every make_sheet(_) returned output { result == exit_code_for(output) })
+      and every make_plan(_) returned output { result == exit_code_for(output) }
+  }
+
+  // Neither job sends an engineer to a slot that may carry another circuit.
+  claim before report.text_of(sheet, _) {
+    every row in sheet.cross_connects { is_uncontested(row) }
   }
 
   claim before report.plan_of(answers, _) {
@@ -143,60 +114,36 @@ fn main() -> u8 {
   }
 
   // Nor can one gateway pass for two, by a character that's invisible or looks like another.
-  claim before io.write_stdout(_) {
-    wants_plan() or every read_exports(_) returned read {
-      every row in Sheet.of(read.records.holders).cross_connects {
-        every byte in row.circuit.gateway.bytes { 0x20 <= byte <= 0x7e }
-      }
+  claim before report.text_of(sheet, _) {
+    every row in sheet.cross_connects {
+      every byte in row.circuit.gateway.bytes { 0x20 <= byte <= 0x7e }
     }
   }
-
-  // These are README.md's exit codes, written out so that a slip in Outcome would show.
-  claim if read_exports failed _ { result == 2 }
-  claim if io.write_stdout failed _ { result == 3 }
-  claim wants_plan() or not read_exports returned _ or io.write_stdout called
-  claim cli.read failed _ or read_exports called
-  claim if io.write_stdout returned _ and not wants_plan() {
-    every read_exports(_) returned read {
-      result == if is_all_placed(read.records) { 0 } else { 1 }
-    }
-  }
-
-  // With --assign, the plan for all of the exports takes the sheet's place.
-  claim before print_plan(planned, _, _) {
-    wants_plan() and any read_exports(_) returned read { planned == read.records }
-  }
-
-  claim read_exports returned _ or io.write_stdout never called
-  claim not wants_plan() or report.text_of never called
-  claim not wants_plan()
-    or not read_exports returned _
-    or any print_plan(_, _, _) returned code { result == code }
 
   options = cli.read<Options>("slotmap") catch e { return cli.report(e) }
   folder = options.folder.text()
   Contents { records, subfolders } = read_exports(grants.readable(options.folder.path())) catch e {
-    return stop(:unreadable, "{folder}: {e.message}")
+    return stop(:bad_input, "{folder}: {e.message}")
   }
 
-  if options.assign { return print_plan(records, folder, subfolders) }
-
-  sheet = Sheet.of(records.holders)
-  prove every row in sheet.cross_connects {
-    any holder in records.holders { holder.circuit() == row.circuit }
+  // What's true of the records is true of the lines that they were read from.
+  prove every holder in records.holders { is_gateway_name(holder.gateway.bytes) }
+  prove every row: CrossConnect {
+    if is_gateway_name(row.circuit.gateway.bytes)
+        and is_alone(records.holders, row.circuit, row.slot) {
+      is_uncontested(row)
+    }
   }
 
-  prove every row in sheet.cross_connects { is_uncontested(row) }
-  prove every row in sheet.cross_connects {
-    every byte in row.circuit.gateway.bytes { 0x20 <= byte <= 0x7e }
+  output = (if options.assign { make_plan(records) } else { make_sheet(records) }) catch e {
+    return stop(:bad_input, e.message)
   }
 
   warn_of_skipped(folder, subfolders)
-  io.write_stdout(report.text_of(sheet, records.rejections)) catch e {
-    return stop(:output_lost, "the sheet is incomplete: {e}")
+  io.write_stdout(output.text) catch e {
+    job = if options.assign { "plan" } else { "sheet" }
+    return stop(:output_lost, "the {job} is incomplete: {e}")
   }
 
-  is_clean =
-    sheet.disagreements.is_empty() and sheet.clashes.is_empty() and records.rejections.is_empty()
-  if is_clean { Outcome.all_placed.exit_code } else { Outcome.some_listed.exit_code }
+  if output.is_clean { Outcome.clean.exit_code } else { Outcome.needs_attention.exit_code }
 }

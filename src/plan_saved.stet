@@ -33,8 +33,8 @@ spec fn keeps_plan(kept: [Holder], holders: [Holder], answers: [Answer]) -> Bool
     }
 }
 
-// Every public proof below starts from this. print_plan, in main.stet, shows that the first two
-// parts are true of any plan that it prints.
+// Every public proof below starts from this. make_plan, in jobs.stet, shows that the first two
+// parts are true of any plan that it makes.
 spec fn saves_plan(kept: [Holder], records: Records, orders: [Order], answers: [Answer]) -> Bool {
   are_sound(orders)
     and is_plan_for(answers, orders, records)
