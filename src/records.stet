@@ -242,13 +242,7 @@ pub fn Records.known_gateways(self) -> Set<Text> {
   claim every gateway: Text { result.has(gateway) == @knows(gateway) }
 
   var known = @spare_gateways
-  for at, holder in @holders {
-    invariant every gateway: Text {
-      known.has(gateway)
-        == (@spare_gateways.has(gateway)
-          or any done in @holders[..at] { done.gateway == gateway and done.name is not none })
-    }
-
+  for holder in @holders {
     if holder.name is not none { known.add(holder.gateway) }
   }
 

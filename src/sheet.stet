@@ -334,7 +334,6 @@ pub proof fn moving_records_changes_no_row(holders: [Holder], moved: [Holder]) {
   claim every row in Sheet.of(holders).cross_connects {
     Sheet.of(moved).cross_connects.has(row)
   } by {
-    prove is_sound(holders, row.circuit, row.slot)
     prove agrees(moved, row.circuit, row.slot)
     prove is_alone(moved, row.circuit, row.slot)
   }
